@@ -1,0 +1,20 @@
+# Notes
+
+## Open questions about the spec
+- **What does a query on a land cell mean?** A coastal town may fall on one. The server refuses it
+  as `on-land`, and the console has to name a water cell off that shore. Guessing the shore could
+  pick the wrong side of a peninsula, and `unreachable` would read as "safe".
+- **Is "as soon as the wave reaches it" calculation time or drill time?** Calculation time. The front
+  spreads as fast as it can be worked out, and an answer carries the simulated travel time.
+- **Does a revised source reopen answered queries?** No, the spec moves only the open ones. A console
+  that wants a new estimate asks again.
+- **Who may connect?** The spec has no sign-in, so anyone who can reach the port. A connection sees
+  only its own drill.
+
+## Rules that must always hold
+1. The wave never crosses land, not even between two land cells that touch at a corner.
+2. A location that hasn't been calculated yet is never reported as unreachable.
+3. Every answer names the source revision that it used, and is right for that source.
+4. An arrival time is that of the quickest way through the water, and deeper water is faster.
+5. Every accepted query is answered once. A revised source loses none and repeats none.
+6. A query is answered as soon as the wave reaches it, without waiting for the rest of the ocean.
