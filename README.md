@@ -1,0 +1,3 @@
+# Wave Arrival Questions
+
+A tsunami drill server. SPEC.md says what it's for.

@@ -1,0 +1,28 @@
+// wave-arrivals --listen HOST:PORT
+//
+// A tsunami drill server. A console sends a depth grid, a source area and coastal queries, and each
+// query is answered as soon as the simulated wave reaches it.
+
+import cli
+import net
+import tasks
+import server/listener
+import ./talk
+
+data Options is cli.Cli {
+  listen: net.Address,  // where consoles connect
+}
+
+// The exit code is 2 for a bad option, and 1 for any other failure.
+fn main() {
+  Options { listen: address } = cli.read<Options>("wave-arrivals")
+  has_listened = listener.serve(
+    address.host,
+    address.port,
+    talk.options,
+    port => Console.line("listening on {address.line_with_port(port)}"),
+    connection => talk.handle_connection(edit connection),
+    talk.send_goodbye,
+  )
+  if not has_listened { tasks.quit(1) }
+}
