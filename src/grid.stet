@@ -28,3 +28,60 @@ pub fn Terrain.at_depth(depth: Depth) -> Terrain {
 }
 
 pub fn Shape.cell_count(self) -> Size { @columns * @rows }
+
+// A place on the grid. Row 0 is the first row that the console sent.
+pub data Cell { column: u16, row: u16 }
+
+// A rectangle of cells, which includes both corners.
+pub data Area { first: Cell, last: Cell }
+
+// Simulated time, in microseconds. Even a maze of the slowest cells takes under 2^58.
+pub type Micros = Int where 0 <= it <= 1 << 62
+
+pub fn Grid.contains(self, cell: Cell) -> Bool {
+  cell.column < @shape.columns and cell.row < @shape.rows
+}
+
+pub fn Grid.is_water(self, cell: Cell) -> Bool {
+  @contains(cell) and @terrain[cell.row][cell.column] is :water(_)
+}
+
+// The cell and the eight around it, or fewer at an edge of the grid.
+pub fn Grid.around(self, cell: Cell) -> Area {
+  require @contains(cell)
+
+  Area {
+    first: Cell { column: max(cell.column, 1) - 1, row: max(cell.row, 1) - 1 },
+    last: Cell {
+      column: u16(min(Int(cell.column) + 1, @shape.columns - 1)),
+      row: u16(min(Int(cell.row) + 1, @shape.rows - 1)),
+    },
+  }
+}
+
+// How long the wave takes from the middle of one cell to the middle of the next, or none if it
+// can't take that step. It covers half of the distance at each cell's pace.
+pub fn Grid.step_time(self, from: Cell, to: Cell) -> Micros? {
+  require @contains(from), @contains(to)
+
+  across = (Int(to.column) - from.column).abs()
+  down = (Int(to.row) - from.row).abs()
+  if max(across, down) != 1 { return none }
+  :water(from_pace) = @terrain[from.row][from.column] else return none
+  :water(to_pace) = @terrain[to.row][to.column] else return none
+
+  is_diagonal = across == down
+  if is_diagonal
+      and @terrain[from.row][to.column] is :land
+      and @terrain[to.row][from.column] is :land {
+    return none
+  }
+
+  travel_time(@shape.cell_meters, is_diagonal, from_pace, to_pace)
+}
+
+// This rounds down, since an estimate that's early does less harm than one that's late.
+fn travel_time(cell_meters: CellMeters, is_diagonal: Bool, from: Pace, to: Pace) -> Micros {
+  tenths_of_mm = cell_meters * if is_diagonal { 14_142 } else { 10_000 }
+  tenths_of_mm * (Int(from) + to) / 20_000_000
+}
