@@ -7,10 +7,10 @@ pub fn spot(column: Int, row: Int) -> Area {
   Area { first: cell(column, row), last: cell(column, row) }
 }
 
-pub fn grid_of(depths: [List<Depth>], cell_meters: CellMeters = 1000) -> Grid {
+pub fn grid_of(depths: [List<Int>], cell_meters: CellMeters = 1000) -> Grid {
   Grid {
     shape: Shape { columns: depths[0].size, rows: depths.size, cell_meters },
-    terrain: depths.map(row => row.map(depth => Terrain.at_depth(depth))),
+    terrain: depths.map(row => row.map(depth => Terrain.at_depth(Depth(depth)))),
   }
 }
 
@@ -19,7 +19,7 @@ pub fn chart(rows: [Str]) -> Grid {
   grid_of(rows.map(row => row.bytes.map(symbol => depth_of(symbol))))
 }
 
-fn depth_of(symbol: u8) -> Depth {
+fn depth_of(symbol: u8) -> Int {
   match symbol {
     '#' => 0
     '.' => 10
