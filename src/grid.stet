@@ -85,3 +85,27 @@ fn travel_time(cell_meters: CellMeters, is_diagonal: Bool, from: Pace, to: Pace)
   tenths_of_mm = cell_meters * if is_diagonal { 14_142 } else { 10_000 }
   tenths_of_mm * (Int(from) + to) / 20_000_000
 }
+
+// Returns none if the place is off the grid.
+pub fn Grid.cell_at(self, column: Int, row: Int) -> Cell? {
+  cell = Cell { column: try u16.of(column), row: try u16.of(row) }
+  if @contains(cell) { cell } else { none }
+}
+
+// The area that has these two cells at opposite corners.
+pub fn Area.between(a: Cell, b: Cell) -> Area {
+  Area {
+    first: Cell { column: min(a.column, b.column), row: min(a.row, b.row) },
+    last: Cell { column: max(a.column, b.column), row: max(a.row, b.row) },
+  }
+}
+
+pub fn Grid.has_water_in(self, area: Area) -> Bool {
+  for row in area.first.row..=area.last.row {
+    for column in area.first.column..=area.last.column {
+      if @is_water(Cell { column, row }) { return true }
+    }
+  }
+
+  false
+}

@@ -1,0 +1,139 @@
+import ./charts { cell, chart, grid_of }
+import ./model { Place, Seabed }
+
+const deep_step = 5_048_187
+
+fn at(column: Int, row: Int = 0) -> Position { Position { column, row } }
+
+// Works until the next answer.
+fn Drill.next_answer(edit self) -> Answer {
+  loop {
+    expect @has_work()
+    if @advance() is some(answer) { return answer }
+  }
+}
+
+test "queries share one wave, and are answered as it reaches them" {
+  var drill = Drill(chart(["~~~~#~"]))
+  for (name, column) in [("lake", 5), ("far", 3), ("near", 1), ("also near", 1)] {
+    expect drill.ask(name, at(column)) is none
+  }
+
+  expect not drill.has_work()
+  drill.revise(at(0), at(0))
+  expect drill.advance() is none
+  expect drill.advance() == Answer {
+    names: ["near", "also near"],
+    cell: cell(1, 0),
+    revision: 1,
+    outcome: :arrives(deep_step),
+  }
+
+  expect drill.next_answer().names == ["far"]
+  expect drill.next_answer()
+    == Answer { names: ["lake"], cell: cell(5, 0), revision: 1, outcome: :unreachable }
+  expect not drill.has_work()
+}
+
+test "a paused wave answers behind its front at once, and resumes for anything else" {
+  var drill = Drill(chart(["~~~~#~"]))
+  drill.revise(at(0), at(0))
+  _ = drill.ask("first", at(2))
+  _ = drill.next_answer()
+
+  expect drill.ask("behind", at(1))?.outcome == :arrives(deep_step)
+  expect drill.ask("lake", at(5)) is none
+  expect drill.ask("ahead", at(3)) is none
+  expect drill.next_answer().outcome == :arrives(3 * deep_step)
+}
+
+test "a revision in mid-calculation takes over just the open queries" {
+  var drill = Drill(chart(["~~~~#~~"]))
+  drill.revise(at(0), at(0))
+  for (name, column) in [("near", 1), ("far", 3), ("lake", 5)] { _ = drill.ask(name, at(column)) }
+  expect drill.next_answer().names == ["near"]
+
+  drill.revise(at(6), at(6))
+  expect drill.next_answer()
+    == Answer { names: ["lake"], cell: cell(5, 0), revision: 2, outcome: :arrives(deep_step) }
+  expect drill.next_answer()
+    == Answer { names: ["far"], cell: cell(3, 0), revision: 2, outcome: :unreachable }
+  expect not drill.has_work()
+}
+
+test "a refused source leaves the calculation as it was" {
+  var drill = Drill(chart(["~~#"]))
+  drill.revise(at(0), at(0))
+  expect drill.revise(at(2), at(2)) fails :on_land
+  expect drill.revise(at(1), at(each(-1, 3, 65_536, Int.min_value()))) fails :off_grid
+  _ = drill.ask("a", at(1))
+  expect drill.next_answer()
+    == Answer { names: ["a"], cell: cell(1, 0), revision: 1, outcome: :arrives(deep_step) }
+}
+
+test "a query over the quota is refused, until an answer makes room" {
+  var drill = Drill(chart(["~~~"]))
+  _ = drill.ask("near", at(1))
+  for _ in 1..100_000 { _ = drill.ask("far", at(2)) }
+  expect drill.ask("extra", at(2)) fails :too_many
+
+  drill.revise(at(0), at(0))
+  expect drill.next_answer().names == ["near"]
+  expect drill.ask("extra", at(2)) is none
+  expect drill.next_answer().names.size == 100_000
+}
+
+type Step = ask(Place, Place) | revise(Place, Place, Place, Place) | advance(Place)
+
+// What a console knows: its unanswered queries, and what the model says of its latest source.
+type Expected {
+  open: Map<Text, (Int, Int)> = Map(),
+  revision: Int = 0,
+  times: Map<(Int, Int), F64> = Map(),
+}
+
+fn Expected.check(edit self, reply: Answer?) {
+  answer = reply else return
+  expect answer.revision == @revision and @revision > 0
+  for name in answer.names {
+    place = @open.swap_remove(name) else panic("a query was answered twice")
+    match answer.outcome {
+      :arrives(time) => expect model.agrees(time, @times[place])
+      :unreachable => expect not @times.has(place)
+    }
+  }
+}
+
+test "however a drill goes, each query gets one answer, which is right for its revision" (
+  seabed: Seabed,
+  more: [Seabed],
+  steps: [Step],
+) {
+  depths = model.ocean(5, 5, seabed, more)
+  var drill = Drill(grid_of(depths)), expected = Expected {}
+  for i, step in steps {
+    match step {
+      :ask(x, y) if depths[y][x] <= 0 => expect drill.ask("{i}", at(x, y)) fails :on_land
+      :ask(x, y) => {
+        expected.open["{i}"] = (x, y)
+        expected.check(drill.ask("{i}", at(x, y)))
+      }
+      :revise(x1, y1, x2, y2) => {
+        times = model.arrivals(depths, (min(x1, x2), min(y1, y2)), (max(x1, x2), max(y1, y2)))
+        if times.is_empty() {
+          expect drill.revise(at(x1, y1), at(x2, y2)) fails :on_land
+        } else {
+          drill.revise(at(x1, y1), at(x2, y2))
+          expected.revision += 1
+          expected.times = times
+        }
+      }
+      :advance(count) => for _ in 0..=count * count { expected.check(drill.advance()) }
+    }
+
+    expect drill.open_count == expected.open.size
+  }
+
+  while drill.has_work() { expected.check(drill.advance()) }
+  expect expected.revision == 0 or expected.open.is_empty()
+}
