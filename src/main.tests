@@ -1,4 +1,5 @@
 // These tests run the real main on a simulated network and clock.
+import tasks
 import server/scenarios { write_bytes }
 
 with scenarios
@@ -46,5 +47,88 @@ test "a bad grid ends the connection, with the reason" {
     for i, (input, reason) in cases { expect last_words("{i}", input) == "error {reason}\n" }
     expect last_words("long", "grid 1 1 1\n" + " ".repeat(65_536) + "1\n")
       == "error line too long\n"
+  })
+}
+
+// A strait, and beyond its land a lake. The wave takes 5.048 s for each cell.
+const strait = "grid 6 1 1000\n4000 4000 4000 4000 0 4000\n"
+
+// A channel that takes several turns to calculate, with a lake in its last column.
+fn channel() -> Text { "grid 4096 1 1000\n{"4000 ".repeat(4094)}0 4000\n" }
+
+test "queries are answered in order of arrival, and the unreachable ones last" {
+  with_server(() => {
+    expect send("a", strait + "ask lake 5 0\nask far 3 0\nask Valparaíso 1 0\n") == "ready\n"
+    expect send("a", "status\n") == "status 0 3\n"
+    expect send("a", "source 0 0 0 0\n").lines() == [
+      "revision 1 3",
+      "arrival Valparaíso 1 5.048",
+      "arrival far 1 15.144",
+      "unreachable lake 1",
+    ]
+    expect send("a", "ask far 0 0\nstatus\n") == "arrival far 1 0.000\nstatus 1 0\n"
+  })
+}
+
+test "a revision in mid-calculation moves the open queries, and leaves the answered ones" {
+  with_server(() => {
+    _ = send("a", channel() + "ask near 1 0\nask far 4000 0\nask lake 4095 0\n")
+    expect send("a", "source 0 0 0 0\nsource 4095 0 4002 0\n").lines() == [
+      "revision 1 3",
+      "arrival near 1 5.048",
+      "revision 2 2",
+      "arrival lake 2 0.000",
+      "arrival far 2 10.096",
+    ]
+  })
+}
+
+test "half of a command doesn't hold up the wave" {
+  with_server(() => {
+    _ = send("a", channel() + "ask far 4000 0\n")
+    expect send("a", "source 0 0 0 0\nask next 1") == "revision 1 1\narrival far 1 20192.748\n"
+    expect send("a", "0 0\n") == "arrival next 1 50.481\n"
+  })
+}
+
+test "a refusal changes nothing, and the drill goes on" {
+  with_server(() => {
+    _ = send("a", strait + "source 0 0 0 0\n")
+    expect send("a", "source 4 0 4 0\n") == "refused source on-land\n"
+    expect send("a", "source 0 0 6 0\n") == "refused source off-grid\n"
+    expect send("a", "ask town 4 0\n") == "refused ask town on-land\n"
+    expect send("a", "ask away 0 -1\n") == "refused ask away off-grid\n"
+    expect send("a", "ask port 1 0\n") == "arrival port 1 5.048\n"
+  })
+}
+
+test "a bad command ends the connection, after the replies to earlier ones" {
+  usage = "expected source COLUMN ROW COLUMN ROW, ask NAME COLUMN ROW or status"
+  bad_name = "a name is at most 64 bytes of printable text"
+  cases = [
+    ("", usage),
+    ("grid 1 1 1", usage),
+    ("ask a 1", usage),
+    ("ask a 1 x", "expected a whole number"),
+    ("ask {"n".repeat(65)} 0 0", bad_name),
+    ("ask a\x1bb 0 0", bad_name),
+    (" ".repeat(257), "line too long"),
+  ]
+  with_server(() => {
+    for i, (line, reason) in cases {
+      expect last_words("{i}", "{strait}status\n{line}\nstatus\n")
+        == "ready\nstatus 0 0\nerror {reason}\n"
+    }
+  })
+}
+
+test "consoles that drill at once each get their own revisions and answers" {
+  with_server(() => {
+    replies = simulate(only: [], () => tasks.map_index(3, i => {
+      send("{i}", channel() + "source {i} 0 {i} 0\n".repeat(i + 1) + "ask port 4000 0\n")
+    }))
+
+    expect replies.map(reply => reply.lines().last() else "")
+      == ["arrival port 1 20192.748", "arrival port 2 20187.699", "arrival port 3 20182.651"]
   })
 }

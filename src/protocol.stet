@@ -1,8 +1,16 @@
 // The lines that a console sends and receives. README.md describes them for users.
-import ./grid { CellMeters, Depth, Shape, Side, Terrain, max_cells, max_side }
+import ./drill { Answer, Drill, Position }
+import ./grid { CellMeters, Depth, Micros, Shape, Side, Terrain, max_cells, max_side }
+import ./wave { Outcome }
 
 pub const max_command_size = 256
 pub const max_row_size = 16 * max_side  // This leaves room for columns that are lined up.
+const max_name_size = 64
+
+pub type Command =
+  | source(corner: Position, opposite: Position)
+  | ask(name: Text, at: Position)
+  | status
 
 // Input that ends the connection. The reason is sent to the console.
 pub data BadInput { reason: Text }
@@ -45,9 +53,67 @@ pub fn parse_row(line: [u8], columns: Side) -> List<Terrain> fails BadInput {
   row
 }
 
+pub fn parse_command(line: [u8]) -> Command fails BadInput {
+  text = line.utf8() else fail BadInput { reason: "a command has to be UTF-8" }
+  match text.words().list() {
+    ["source", column, row, other_column, other_row] =>
+      :source(parse_position(column, row), parse_position(other_column, other_row))
+    ["ask", name, column, row] => :ask(parse_name(name), parse_position(column, row))
+    ["status"] => :status
+    else => fail BadInput {
+      reason: "expected source COLUMN ROW COLUMN ROW, ask NAME COLUMN ROW or status",
+    }
+  }
+}
+
+// A name is sent back in its answer, where a control character could make it pass for another line.
+fn parse_name(word: Str) -> Text fails BadInput {
+  if word.size > max_name_size or word.chars.any(char => char.is_unsafe_to_print()) {
+    fail BadInput { reason: "a name is at most {max_name_size} bytes of printable text" }
+  }
+
+  word
+}
+
+fn parse_position(column: Str, row: Str) -> Position fails BadInput {
+  Position { column: parse_number(column), row: parse_number(row) }
+}
+
 fn parse_number(word: [u8]) -> Int fails BadInput {
   word.to_int() else fail BadInput { reason: "expected a whole number" }
 }
+
+// Carries out the command, and returns what to send at once. That's nothing for a query that stays
+// open.
+pub fn reply_to(command: Command, edit drill: Drill) -> Text {
+  match command {
+    :source(corner, opposite) => {
+      drill.revise(corner, opposite) catch refusal { return "refused source {refusal.word}\n" }
+      "revision {drill.revision} {drill.open_count}\n"
+    }
+    :ask(name, position) => {
+      known = drill.ask(name, position) catch refusal {
+        return "refused ask {name} {refusal.word}\n"
+      }
+
+      if known is some(answer) { answer_lines(answer) } else { "" }
+    }
+    :status => "status {drill.revision} {drill.open_count}\n"
+  }
+}
+
+pub fn answer_lines(answer: Answer) -> Text {
+  answer.names.map(name => answer_line(name, answer.revision, answer.outcome)).join("")
+}
+
+fn answer_line(name: Str, revision: Size, outcome: Outcome) -> Text {
+  match outcome {
+    :arrives(time) => "arrival {name} {revision} {seconds(time)}\n"
+    :unreachable => "unreachable {name} {revision}\n"
+  }
+}
+
+fn seconds(time: Micros) -> Text { "{time / 1_000_000}.{(time / 1000 % 1000).zero_pad(3)}" }
 
 // The last line of a connection that the server ends.
 pub fn error_line(reason: Str) -> Text { "error {reason}\n" }

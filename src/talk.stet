@@ -2,12 +2,25 @@
 import net
 import tasks
 import server/listener { Connection, EndReason }
+import ./drill { Drill }
 import ./grid { Grid, Shape, Terrain }
 import ./protocol { BadInput, error_line, max_command_size, max_row_size }
 
+// A turn takes well under a millisecond, so answers leave promptly and a revision isn't kept
+// waiting.
+const commands_per_turn = 256
+const advances_per_turn = 1024
+
+// A console may send this much before it reads any answers, which covers a full quota of queries.
+const max_unread_input = 16 << 20
+
+const idle_drill_timeout = 1h
+const never_woken = tasks.Notify.new()
+
 pub const options: listener.Options = listener.Options {
   files_per_connection: 0,
-  shutdown_timeout: 4s,
+  read_timeout: 60s,
+  shutdown_timeout: 10s,
   limits: tasks.Limits { cpu: :per_slice(10s), memory: 512 << 20 },
 }
 
@@ -18,8 +31,10 @@ pub fn handle_connection(edit connection: Connection) fails EndReason {
 fn serve_console(edit connection: Connection) {
   connection.mark_idle()
   shape = protocol.parse_shape(connection.read_line(max_command_size))
-  _ = read_grid(edit connection, shape)
-  connection.send("ready\n")
+  var drill = Drill(read_grid(edit connection, shape))
+  send(edit connection, "ready\n")
+  connection.idle_timeout = idle_drill_timeout
+  loop { take_turn(edit connection, edit drill) }
 }
 
 fn read_grid(edit connection: Connection, shape: Shape) -> Grid {
@@ -32,6 +47,52 @@ fn read_grid(edit connection: Connection, shape: Shape) -> Grid {
   }
 
   Grid { shape, terrain }
+}
+
+// Commands and the wave take turns, so that neither can hold up the other.
+fn take_turn(edit connection: Connection, edit drill: Drill) {
+  var output = ""
+  run_commands(edit connection, edit drill, edit output) catch e {
+    send(edit connection, output)
+    connection.mark_idle()  // Otherwise the listener resets the connection, and gives no reason.
+    fail e
+  }
+
+  for _ in 0..advances_per_turn {
+    if not drill.has_work() { break }
+    if drill.advance() is some(answer) { output.add(protocol.answer_lines(answer)) }
+  }
+
+  send(edit connection, output)
+  if not tasks.yield_now() {
+    connection.mark_idle()
+    fail EndReason.draining
+  }
+}
+
+// Runs commands that have arrived, and waits for one only if the wave has nothing to do. So open
+// queries are still answered after the console has closed its sending side, or after SIGTERM.
+fn run_commands(edit connection: Connection, edit drill: Drill, edit output: Text) {
+  if drill.has_work() {
+    _ = connection.wait_for(never_woken, 0s, () => false)  // This collects input without waiting.
+    if not has_line(connection) { return }
+  } else {
+    connection.mark_idle()
+  }
+
+  for _ in 0..commands_per_turn {
+    command = protocol.parse_command(connection.read_line(max_command_size))
+    output.add(protocol.reply_to(command, edit drill))
+
+    // Starting a wave on a large grid is a turn's work by itself.
+    if command is :source(_, _) or not has_line(connection) { return }
+  }
+}
+
+fn has_line(connection: Connection) -> Bool { connection.buffered().has('\n') }
+
+fn send(edit connection: Connection, text: Str) {
+  if not text.is_empty() { connection.send_while_reading(text, max_unread_input) }
 }
 
 // The listener calls this whenever a connection ends, unless handle_connection returned normally.
