@@ -1,0 +1,116 @@
+#!/usr/bin/env python3
+"""Runs the built server over real sockets, at the largest sizes that it allows."""
+import math
+import os
+import socket
+import subprocess
+import time
+
+SIDE = 2048
+LAST = SIDE - 1
+PORT = int(os.environ["PORT"])
+SECONDS_PER_CELL = 1000 / math.sqrt(9.81 * 4000)
+
+# A deep ocean. Its last cell is a lake, which only touches the sea between two corners of land.
+ROWS = [[4000] * SIDE] * (SIDE - 2) + [[4000] * LAST + [0], [4000] * (LAST - 1) + [0, 4000]]
+OCEAN = f"grid {SIDE} {SIDE} 1000\n" + "".join(" ".join(map(str, row)) + "\n" for row in ROWS)
+
+
+class Console:
+    def __init__(self, grid):
+        self.socket = socket.create_connection(("127.0.0.1", PORT), timeout=60)
+        self.lines = self.socket.makefile()
+        self.send(grid)
+        self.expect("ready")
+
+    def __enter__(self):
+        return self
+
+    def __exit__(self, *_):
+        self.lines.close()
+        self.socket.close()
+
+    def send(self, text):
+        self.socket.sendall(text.encode())
+
+    def receive(self):
+        return self.lines.readline().rstrip("\n")
+
+    def expect(self, *lines):
+        for line in lines:
+            received = self.receive()
+            assert received == line, f"expected {line!r}, received {received!r}"
+
+
+def answers_early_and_takes_a_revision_in_mid_calculation(_server):
+    with Console(OCEAN) as console:
+        console.send(f"ask near 1 0\nask lake {LAST} {LAST}\nsource 0 0 0 0\n")
+        console.expect("revision 1 2", "arrival near 1 5.048")
+        console.send(f"status\nsource {LAST} {LAST} {LAST} {LAST}\n")
+        console.expect("status 1 1", "revision 2 1", "arrival lake 2 0.000")
+
+
+def answers_a_full_quota_that_is_sent_before_anything_is_read(_server):
+    places = {f"{i:064}": (i * 7919 % LAST, i * 104_729 % (LAST - 2)) for i in range(100_000)}
+    with Console(OCEAN) as console:
+        console.send("source 0 0 0 0\n")
+        console.send("".join(f"ask {name} {x} {y}\n" for name, (x, y) in places.items()))
+        console.socket.shutdown(socket.SHUT_WR)
+        console.expect("revision 1 0")
+        for line in console.lines:
+            kind, name, revision, seconds = line.split()
+            x, y = places.pop(name)
+            expected = (max(x, y) + 0.4142 * min(x, y)) * SECONDS_PER_CELL
+            assert (kind, revision) == ("arrival", "1"), line
+            assert 0 <= expected - float(seconds) < 0.005, line
+        assert not places
+
+
+def finishes_the_ocean_after_the_console_stops_sending(_server):
+    with Console(OCEAN) as console:
+        console.send(f"source 0 0 {LAST} {LAST - 1}\nask lake {LAST} {LAST}\n")
+        console.socket.shutdown(socket.SHUT_WR)
+        console.expect("revision 1 0", "unreachable lake 1", "")
+
+
+def serves_a_small_drill_beside_a_large_one(_server):
+    with Console(OCEAN) as large, Console("grid 2 1 1000\n4000 4000\n") as small:
+        large.send(f"ask lake {LAST} {LAST}\nsource 0 0 0 0\n")
+        large.expect("revision 1 1")
+        small.send("source 0 0 0 0\nask port 1 0\n")
+        small.expect("revision 1 0", "arrival port 1 5.048")
+        large.send("status\n")
+        large.expect("status 1 1")
+
+
+def answers_open_queries_before_it_shuts_down(server):
+    with Console(OCEAN) as console:
+        console.send(f"ask lake {LAST} {LAST}\nsource 0 0 0 0\n")
+        console.expect("revision 1 1")
+        server.terminate()
+        console.expect("unreachable lake 1", "error the server is shutting down", "")
+    assert server.wait(30) == 0
+
+
+def main():
+    command = [os.environ["PROGRAM"], "--listen", f"127.0.0.1:{PORT}"]
+    server = subprocess.Popen(command, stdout=subprocess.PIPE)
+    try:
+        assert server.stdout.readline().startswith(b"listening on")
+        for check in [
+            answers_early_and_takes_a_revision_in_mid_calculation,
+            answers_a_full_quota_that_is_sent_before_anything_is_read,
+            finishes_the_ocean_after_the_console_stops_sending,
+            serves_a_small_drill_beside_a_large_one,
+            answers_open_queries_before_it_shuts_down,
+        ]:
+            started = time.monotonic()
+            check(server)
+            print(f"{check.__name__}: {time.monotonic() - started:.2f} s")
+    finally:
+        server.kill()
+        server.wait()
+
+
+if __name__ == "__main__":
+    main()
