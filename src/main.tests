@@ -1,6 +1,6 @@
 // These tests run the real main on a simulated network and clock.
 import tasks
-import server/scenarios { write_bytes }
+import server/scenarios { close, minute, wait, write_bytes }
 
 with scenarios
 
@@ -130,5 +130,29 @@ test "consoles that drill at once each get their own revisions and answers" {
 
     expect replies.map(reply => reply.lines().last() else "")
       == ["arrival port 1 20192.748", "arrival port 2 20187.699", "arrival port 3 20182.651"]
+  })
+}
+
+test "a drill may be quiet for up to an hour, and half of a line for a minute" {
+  with_server(() => {
+    _ = send("quiet", strait)
+    _ = send("stalled", strait + "ask po")
+    _ = send("stalled grid", "grid 1 2 1000\n5\n")
+    wait(2 * minute)
+    expect last_words("stalled", "") == "error timed out\n"
+    expect last_words("stalled grid", "") == "error timed out\n"
+
+    wait(57 * minute, jumps: 5)
+    expect send("quiet", "status\n") == "status 0 0\n"
+    wait(61 * minute, jumps: 5)
+    expect last_words("quiet", "") == "error timed out\n"
+  })
+}
+
+test "a console that leaves takes its drill with it" {
+  with_server(() => {
+    _ = send("a", strait + "source 0 0 0 0\n")
+    close("a")
+    expect send("a", strait + "status\n") == "ready\nstatus 0 0\n"
   })
 }

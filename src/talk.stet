@@ -2,6 +2,7 @@
 import net
 import tasks
 import server/listener { Connection, EndReason }
+import ./admission
 import ./drill { Drill }
 import ./grid { Grid, Shape, Terrain }
 import ./protocol { BadInput, error_line, max_command_size, max_row_size }
@@ -20,6 +21,7 @@ const never_woken = tasks.Notify.new()
 pub const options: listener.Options = listener.Options {
   files_per_connection: 0,
   read_timeout: 60s,
+  request_read_timeout: 10m,  // A grid that trickles in can't keep its room in memory forever.
   shutdown_timeout: 10s,
   limits: tasks.Limits { cpu: :per_slice(10s), memory: 512 << 20 },
 }
@@ -31,6 +33,15 @@ pub fn handle_connection(edit connection: Connection) fails EndReason {
 fn serve_console(edit connection: Connection) {
   connection.mark_idle()
   shape = protocol.parse_shape(connection.read_line(max_command_size))
+  admission.admit(shape, () => run_drill(edit connection, shape)) catch admission.Rejection(why) {
+    match why {
+      :too_large => fail BadInput { reason: "the grid is too large for this server's memory" }
+      :full => fail EndReason.full
+    }
+  }
+}
+
+fn run_drill(edit connection: Connection, shape: Shape) {
   var drill = Drill(read_grid(edit connection, shape))
   send(edit connection, "ready\n")
   connection.idle_timeout = idle_drill_timeout

@@ -17,11 +17,11 @@ OCEAN = f"grid {SIDE} {SIDE} 1000\n" + "".join(" ".join(map(str, row)) + "\n" fo
 
 
 class Console:
-    def __init__(self, grid):
+    def __init__(self, grid, reply="ready"):
         self.socket = socket.create_connection(("127.0.0.1", PORT), timeout=60)
         self.lines = self.socket.makefile()
         self.send(grid)
-        self.expect("ready")
+        self.expect(reply)
 
     def __enter__(self):
         return self
@@ -83,6 +83,15 @@ def serves_a_small_drill_beside_a_large_one(_server):
         large.expect("status 1 1")
 
 
+def refuses_a_drill_that_has_no_room_until_another_ends(_server):
+    with Console(OCEAN) as first:
+        with Console(f"grid {SIDE} {SIDE} 1000\n", "error the server is full"):
+            first.send("source 0 0 0 0\nask port 1 0\n")
+            first.expect("revision 1 0", "arrival port 1 5.048")
+    with Console(OCEAN):
+        pass
+
+
 def answers_open_queries_before_it_shuts_down(server):
     with Console(OCEAN) as console:
         console.send(f"ask lake {LAST} {LAST}\nsource 0 0 0 0\n")
@@ -92,18 +101,19 @@ def answers_open_queries_before_it_shuts_down(server):
     assert server.wait(30) == 0
 
 
-def main():
+def refuses_a_grid_that_could_never_fit(_server):
+    with Console(f"grid {SIDE} {SIDE} 1000\n", "error the grid is too large for this server's memory"):
+        pass
+
+
+def run(memory, checks):
+    # On one core, drills have to take turns.
+    environment = {**os.environ, "STET_MEMORY": memory, "STET_CORES": "1"}
     command = [os.environ["PROGRAM"], "--listen", f"127.0.0.1:{PORT}"]
-    server = subprocess.Popen(command, stdout=subprocess.PIPE)
+    server = subprocess.Popen(command, stdout=subprocess.PIPE, env=environment)
     try:
         assert server.stdout.readline().startswith(b"listening on")
-        for check in [
-            answers_early_and_takes_a_revision_in_mid_calculation,
-            answers_a_full_quota_that_is_sent_before_anything_is_read,
-            finishes_the_ocean_after_the_console_stops_sending,
-            serves_a_small_drill_beside_a_large_one,
-            answers_open_queries_before_it_shuts_down,
-        ]:
+        for check in checks:
             started = time.monotonic()
             check(server)
             print(f"{check.__name__}: {time.monotonic() - started:.2f} s")
@@ -113,4 +123,12 @@ def main():
 
 
 if __name__ == "__main__":
-    main()
+    run("1G", [
+        answers_early_and_takes_a_revision_in_mid_calculation,
+        answers_a_full_quota_that_is_sent_before_anything_is_read,
+        finishes_the_ocean_after_the_console_stops_sending,
+        serves_a_small_drill_beside_a_large_one,
+        refuses_a_drill_that_has_no_room_until_another_ends,
+        answers_open_queries_before_it_shuts_down,
+    ])
+    run("256M", [refuses_a_grid_that_could_never_fit])

@@ -1,0 +1,34 @@
+// Shares the server's memory among drills, so that one that's under way isn't starved by a
+// newcomer.
+import runtime
+import server/slots
+import ./grid { Shape }
+
+const max_wait = 5s
+
+// A cell's terrain and time take 16 bytes. The rest is for the front, which can hold every cell.
+const bytes_per_cell = 64
+const bytes_for_queries = 32 << 20  // This covers a full quota of open queries, and their answers.
+
+pub type Rejection = too_large | full
+
+// Runs the drill once there's room for it, and keeps that room until it ends.
+pub fn admit<E>(shape: Shape, run_drill: fn() fails E) fails E | Rejection {
+  memory = runtime.read(:memory_limit) else Size.max_items()
+  for_all_drills = Size(memory / 4 * 3)
+  for_one_address = Size(memory / 2)
+  bytes = shape.cell_count() * bytes_per_cell + bytes_for_queries
+  if bytes > for_one_address { fail Rejection.too_large }
+
+  _ = slots.run_when_free_by_size(
+    "drills",
+    bytes,
+    for_all_drills,
+    max_wait,
+    for_one_address,
+    () => {
+      run_drill()
+      true
+    },
+  ) else fail Rejection.full
+}
