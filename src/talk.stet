@@ -27,7 +27,16 @@ pub const options: listener.Options = listener.Options {
 }
 
 pub fn handle_connection(edit connection: Connection) fails EndReason {
-  serve_console(edit connection) catch BadInput(bad) { connection.send(error_line(bad.reason)) }
+  serve_console(edit connection) catch e {
+    match e {
+      BadInput(bad) => connection.send(error_line(bad.reason))
+
+      // The line may have been cut off in the middle of a number, so it isn't run.
+      EndReason(:closed) if connection.buffered_size() > 0 =>
+        connection.send(error_line("unfinished line"))
+      EndReason(reason) => fail reason
+    }
+  }
 }
 
 fn serve_console(edit connection: Connection) {

@@ -73,6 +73,13 @@ def finishes_the_ocean_after_the_console_stops_sending(_server):
         console.expect("revision 1 0", "unreachable lake 1", "")
 
 
+def reports_a_last_line_that_was_cut_off(_server):
+    with Console("grid 2 1 1000\n4000 4000\n") as console:
+        console.send("source 0 0 0 0\nask whole 1 0\nask cut 1 0")
+        console.socket.shutdown(socket.SHUT_WR)
+        console.expect("revision 1 0", "arrival whole 1 5.048", "error unfinished line", "")
+
+
 def serves_a_small_drill_beside_a_large_one(_server):
     with Console(OCEAN) as large, Console("grid 2 1 1000\n4000 4000\n") as small:
         large.send(f"ask lake {LAST} {LAST}\nsource 0 0 0 0\n")
@@ -127,6 +134,7 @@ if __name__ == "__main__":
         answers_early_and_takes_a_revision_in_mid_calculation,
         answers_a_full_quota_that_is_sent_before_anything_is_read,
         finishes_the_ocean_after_the_console_stops_sending,
+        reports_a_last_line_that_was_cut_off,
         serves_a_small_drill_beside_a_large_one,
         refuses_a_drill_that_has_no_room_until_another_ends,
         answers_open_queries_before_it_shuts_down,
