@@ -1,4 +1,5 @@
 // The ocean: which cells are water, and how quickly a wave moves through each.
+import ./routes { can_step, is_inside, is_sea, step_micros }
 
 pub const max_side = 4096
 pub const max_cells = 2048 * 2048
@@ -24,7 +25,16 @@ pub data Grid { shape: Shape, terrain: List<List<Terrain>> }
 const pace_squared_at_one_meter = 101_936_799_184_505_606  // 10^18 / 9.81
 
 pub fn Terrain.at_depth(depth: Depth) -> Terrain {
+  claim (result is :land) == (depth <= 0)
+
   if depth <= 0 { :land } else { :water(Pace((pace_squared_at_one_meter / depth).isqrt())) }
+}
+
+pub proof fn deeper_water_is_never_slower(shallow: Depth, deep: Depth) {
+  require shallow <= deep
+  claim if Terrain.at_depth(shallow) is :water(shallow_pace) {
+    Terrain.at_depth(deep) is :water(deep_pace) and deep_pace <= shallow_pace
+  }
 }
 
 pub fn Shape.cell_count(self) -> Size { @columns * @rows }
@@ -43,12 +53,18 @@ pub fn Grid.contains(self, cell: Cell) -> Bool {
 }
 
 pub fn Grid.is_water(self, cell: Cell) -> Bool {
+  claim result == is_sea(self, cell)
+
   @contains(cell) and @terrain[cell.row][cell.column] is :water(_)
 }
 
 // The cell and the eight around it, or fewer at an edge of the grid.
 pub fn Grid.around(self, cell: Cell) -> Area {
   require @contains(cell)
+  claim @contains(result.last)
+  claim every next: Cell {
+    if can_step(self, cell, next) { is_inside(result, next) }
+  }
 
   Area {
     first: Cell { column: max(cell.column, 1) - 1, row: max(cell.row, 1) - 1 },
@@ -63,6 +79,8 @@ pub fn Grid.around(self, cell: Cell) -> Area {
 // can't take that step. It covers half of the distance at each cell's pace.
 pub fn Grid.step_time(self, from: Cell, to: Cell) -> Micros? {
   require @contains(from), @contains(to)
+  claim (result is not none) == can_step(self, from, to)
+  claim if result is some(time) { time == step_micros(self, from, to) }
 
   across = (Int(to.column) - from.column).abs()
   down = (Int(to.row) - from.row).abs()
@@ -88,6 +106,9 @@ fn travel_time(cell_meters: CellMeters, is_diagonal: Bool, from: Pace, to: Pace)
 
 // Returns none if the place is off the grid.
 pub fn Grid.cell_at(self, column: Int, row: Int) -> Cell? {
+  claim (result is not none) == (0 <= column < @shape.columns and 0 <= row < @shape.rows)
+  claim if result is some(cell) { cell.column == column and cell.row == row }
+
   cell = Cell { column: try u16.of(column), row: try u16.of(row) }
   if @contains(cell) { cell } else { none }
 }

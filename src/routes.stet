@@ -1,0 +1,44 @@
+// What the answers mean, in terms of routes through the water. Only claims use these definitions,
+// and they call none of the code that they judge.
+import ./grid { Area, Cell, Grid }
+
+// A cell's pace, or 0 if it's land or off the grid.
+pub spec fn pace_at(grid: Grid, column: Int, row: Int) -> Int {
+  claim result >= 0
+
+  if 0 <= row < grid.terrain.size
+      and 0 <= column < grid.terrain[row].size
+      and grid.terrain[row][column] is :water(pace) {
+    pace
+  } else {
+    0
+  }
+}
+
+pub spec fn is_sea(grid: Grid, cell: Cell) -> Bool { pace_at(grid, cell.column, cell.row) > 0 }
+
+pub spec fn is_inside(area: Area, cell: Cell) -> Bool {
+  area.first.column <= cell.column <= area.last.column
+    and area.first.row <= cell.row <= area.last.row
+}
+
+// A step joins two water cells that touch, and doesn't pass between two corners of land.
+pub spec fn can_step(grid: Grid, from: Cell, to: Cell) -> Bool {
+  is_sea(grid, from)
+    and is_sea(grid, to)
+    and from != to
+    and -1 <= Int(to.column) - from.column <= 1
+    and -1 <= Int(to.row) - from.row <= 1
+    and (pace_at(grid, from.column, to.row) > 0 or pace_at(grid, to.column, from.row) > 0)
+}
+
+// The step's length times the mean of the two paces. A diagonal is 1.4142 cells long.
+pub spec fn step_micros(grid: Grid, from: Cell, to: Cell) -> Int {
+  opaque
+
+  claim result >= 0
+
+  length = if from.column == to.column or from.row == to.row { 10_000 } else { 14_142 }
+  paces = pace_at(grid, from.column, from.row) + pace_at(grid, to.column, to.row)
+  grid.shape.cell_meters * length * paces / 20_000_000
+}
