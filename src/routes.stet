@@ -42,3 +42,43 @@ pub spec fn step_micros(grid: Grid, from: Cell, to: Cell) -> Int {
   paces = pace_at(grid, from.column, from.row) + pace_at(grid, to.column, to.row)
   grid.shape.cell_meters * length * paces / 20_000_000
 }
+
+// A way for the wave to go, as the cells that it passes through. It may be of any length.
+pub spec data Route { cells: List<Cell> }
+
+// True if the cells start in the source's water, and go by allowed steps to `end`.
+pub spec fn leads_to(grid: Grid, source: Area, cells: [Cell], end: Cell) -> Bool {
+  claim if result { is_sea(grid, end) }
+
+  if cells.size == 0 or cells[cells.size - 1] != end { return false }
+  if cells.size == 1 { return is_inside(source, end) and is_sea(grid, end) }
+  previous = cells[cells.size - 2]
+  can_step(grid, previous, end) and leads_to(grid, source, cells[..cells.size - 1], previous)
+}
+
+pub spec fn route_micros(grid: Grid, cells: [Cell]) -> Int {
+  claim result >= 0
+
+  if cells.size <= 1 { return 0 }
+  route_micros(grid, cells[..cells.size - 1])
+    + step_micros(grid, cells[cells.size - 2], cells[cells.size - 1])
+}
+
+// Some route gets there in just this time.
+pub spec fn can_arrive(grid: Grid, source: Area, cell: Cell, time: Int) -> Bool {
+  any route: Route {
+    leads_to(grid, source, route.cells, cell) and route_micros(grid, route.cells) == time
+  }
+}
+
+// No route gets there in less.
+pub spec fn is_unbeaten(grid: Grid, source: Area, cell: Cell, time: Int) -> Bool {
+  every route: Route {
+    if leads_to(grid, source, route.cells, cell) { route_micros(grid, route.cells) >= time }
+  }
+}
+
+// No route gets there at all.
+pub spec fn is_cut_off(grid: Grid, source: Area, cell: Cell) -> Bool {
+  every route: Route { not leads_to(grid, source, route.cells, cell) }
+}

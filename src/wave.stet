@@ -1,44 +1,125 @@
 // One source's wave, which spreads a cell at a time in order of arrival (Dijkstra's algorithm).
-import ./front { Front, Visit }
+part proofs/wave
+
+import ./front { Front, Visit, is_due_by }
 import ./grid { Area, Cell, Grid, Micros }
+import ./routes {
+  Route, can_arrive, can_step, is_cut_off, is_inside, is_sea, is_unbeaten, leads_to, route_micros,
+  step_micros,
+}
 
 pub type Outcome = arrives(Micros) | unreachable
 
+pub spec fn is_right(grid: Grid, source: Area, cell: Cell, outcome: Outcome) -> Bool {
+  match outcome {
+    :arrives(time) => can_arrive(grid, source, cell, time) and is_unbeaten(grid, source, cell, time)
+    :unreachable => is_cut_off(grid, source, cell)
+  }
+}
+
 pub type Wave { pub readonly grid: Frozen<Grid>, pub readonly source: Area, front: Front }
+  claim marks_are_true(@grid, @source, @front)
+  claim covers_source(@grid, @source, @front)
+  claim covers_steps(@grid, @front, none)
 
 // Starts a wave at time 0 from every water cell of the source.
 pub fn Wave.new(take grid: Frozen<Grid>, source: Area) -> Wave {
+  claim result.grid == old grid and result.source == source
+  claim every cell: Cell { not result.has_reached(cell) }
+
   var front = Front(grid.shape)
-  for row in source.first.row..=source.last.row {
-    for column in source.first.column..=source.last.column {
-      cell = Cell { column, row }
+  for row in Int(source.first.row)..Int(source.last.row) + 1 {
+    invariant every cell: Cell {
+      front.mark_at(cell)
+        == if is_inside(source, cell) and is_sea(grid, cell) and cell.row < row {
+          :due(0)
+        } else {
+          :unseen
+        }
+    }
+
+    for column in Int(source.first.column)..Int(source.last.column) + 1 {
+      invariant every cell: Cell {
+        front.mark_at(cell)
+          == if is_inside(source, cell) and is_sea(grid, cell) and is_before(cell, column, row) {
+            :due(0)
+          } else {
+            :unseen
+          }
+      }
+
+      cell = Cell { column: u16(column), row: u16(row) }
       if grid.is_water(cell) { front.offer(cell, 0) }
     }
+  }
+
+  prove every cell: Cell {
+    if is_inside(source, cell) and is_sea(grid, cell) { can_arrive(grid, source, cell, 0) }
+  } by {
+    can_start(grid, source, cell)
   }
 
   Wave { grid, source, front }
 }
 
+pub spec fn Wave.has_reached(self, cell: Cell) -> Bool { @front.mark_at(cell) is :reached(_) }
+
 pub fn Wave.is_finished(self) -> Bool { @front.is_empty() }
 
 // Returns none if the cell hasn't been calculated yet.
 pub fn Wave.outcome(self, cell: Cell) -> Outcome? {
+  claim if result is some(outcome) { is_right(@grid, @source, cell, outcome) }
+  claim (result is not none) == (@has_reached(cell) or @is_finished())
+
   match @front.mark(cell) {
     :reached(time) => :arrives(time)
-    :unseen if @is_finished() => :unreachable
+    :unseen if @is_finished() => {
+      prove every route: Route { not leads_to(@grid, @source, route.cells, cell) } by {
+        if leads_to(@grid, @source, route.cells, cell) {
+          crosses_front(@grid, @source, @front, route.cells, cell)
+        }
+      }
+
+      :unreachable
+    }
     :unseen | :due(_) => none
   }
 }
 
 // Does one small piece of work, and returns the cell that the wave reached by it, if any.
 pub fn Wave.advance(edit self) -> Cell? {
+  claim @grid == old @grid and @source == old @source
+  claim every cell: Cell {
+    @has_reached(cell) == ((old self).has_reached(cell) or result == cell)
+  }
+
+  spec earlier = @front
   Visit { time, cell } = try @front.reach_next()
+  prove every route: Route {
+    if leads_to(@grid, @source, route.cells, cell) { route_micros(@grid, route.cells) >= time }
+  } by {
+    crosses_front(@grid, @source, earlier, route.cells, cell)
+  }
+
+  spec start = @front
   around = @grid.around(cell)
-  for row in around.first.row..=around.last.row {
-    for column in around.first.column..=around.last.column {
-      next = Cell { column, row }
+  for row in Int(around.first.row)..Int(around.last.row) + 1 {
+    invariant has_offered(@grid, start, @front, cell, time, 0, row)
+
+    for column in Int(around.first.column)..Int(around.last.column) + 1 {
+      invariant has_offered(@grid, start, @front, cell, time, column, row)
+
+      next = Cell { column: u16(column), row: u16(row) }
       if @grid.step_time(cell, next) is some(step) { @front.offer(next, time + step) }
     }
+  }
+
+  prove every next: Cell {
+    if can_step(@grid, cell, next) {
+      can_arrive(@grid, @source, next, time + step_micros(@grid, cell, next))
+    }
+  } by {
+    can_continue(@grid, @source, cell, time, next)
   }
 
   cell
