@@ -1,6 +1,7 @@
 // One console's drill: its latest source, and the queries that are waiting for that source's wave.
 import ./grid { Area, Cell, Grid }
-import ./wave { Outcome, Wave }
+import ./routes { is_inside, is_sea, pace_at }
+import ./wave { Outcome, Wave, is_right }
 
 pub const max_open_queries = 100_000
 
@@ -22,12 +23,62 @@ pub type Drill {
   pub readonly revision: Size = 0,
   open: Map<Cell, List<Text>> = Map(),
   pub readonly open_count: Size = 0,
+  sources: ProofOnly<List<Area>> = proof_only([]),  // The source of each revision so far.
+}
+  claim @sources.size == @revision and (@wave is none) == (@revision == 0)
+  claim if @wave is some(wave) {
+    wave.grid == @grid and wave.source == @sources[@revision - 1]
+  }
+  claim @open_count == @open.values().sum(names => names.size) and @open_count <= max_open_queries
+
+  // No query is left waiting at a cell that the wave has reached.
+  claim if @wave is some(wave) {
+    every cell, _ in @open { not wave.has_reached(cell) }
+  }
+
+spec fn Drill.waiting_at(self, cell: Cell) -> [Text] {
+  if @open.get(cell) is some(names) { names } else { [] }
+}
+
+// The answer names the latest revision, and is right for that revision's source.
+spec fn Drill.stands_by(self, answer: Answer) -> Bool {
+  1 <= answer.revision == @revision
+    and is_right(@grid, @sources[answer.revision - 1], answer.cell, answer.outcome)
+}
+
+spec fn is_at(cell: Cell, position: Position) -> Bool {
+  cell.column == position.column and cell.row == position.row
+}
+
+spec fn is_on(grid: Grid, position: Position) -> Bool {
+  0 <= position.column < grid.shape.columns and 0 <= position.row < grid.shape.rows
+}
+
+spec fn is_between(cell: Cell, a: Position, b: Position) -> Bool {
+  min(a.column, b.column) <= cell.column <= max(a.column, b.column)
+    and min(a.row, b.row) <= cell.row <= max(a.row, b.row)
 }
 
 pub fn Drill.new(take grid: Grid) -> Drill { Drill { grid: Frozen.of(grid) } }
 
 // Starts a new calculation, which takes over the open queries.
 pub fn Drill.revise(edit self, corner: Position, opposite: Position) fails Refusal {
+  claim identical(@open, old @open) and @grid == old @grid
+  claim succeeds
+    == (is_on(@grid, corner)
+      and is_on(@grid, opposite)
+      and any cell: Cell { is_between(cell, corner, opposite) and is_sea(@grid, cell) })
+  claim if fails { identical(self, old self) }
+  claim if succeeds {
+    @revision == old @revision + 1 and @sources[..old @revision] == old @sources
+  }
+
+  claim if succeeds {
+    every cell: Cell {
+      is_inside(@sources[@revision - 1], cell) == is_between(cell, corner, opposite)
+    }
+  }
+
   source = Area.between(locate(@grid, corner), locate(@grid, opposite))
 
   // A source with no water would report every shore as safe.
@@ -36,11 +87,34 @@ pub fn Drill.revise(edit self, corner: Position, opposite: Position) fails Refus
   @wave = none  // This frees the old wave first, so that two are never in memory.
   @wave = Wave(@grid, source)
   @revision += 1
+  @sources = proof_only(@sources + [source])
 }
 
 // Returns the answer if it's known already. Otherwise the query stays open until `advance` answers
 // it.
 pub fn Drill.ask(edit self, name: Str, position: Position) -> Answer? fails Refusal {
+  claim @sources == old @sources and @grid == old @grid
+  claim if fails or result is not none { identical(self, old self) }
+  claim if pace_at(@grid, position.column, position.row) > 0
+      and old @open_count < max_open_queries {
+    succeeds
+  }
+
+  claim if succeeds and result is some(answer) {
+    answer.names == [name] and is_at(answer.cell, position) and @stands_by(answer)
+  }
+
+  claim if succeeds and result is none {
+    every cell: Cell {
+      @waiting_at(cell)
+        == if is_at(cell, position) {
+          (old self).waiting_at(cell) + [name]
+        } else {
+          (old self).waiting_at(cell)
+        }
+    }
+  }
+
   cell = locate(@grid, position)
   if not @grid.is_water(cell) { fail Refusal.on_land }
   if @wave is some(wave) and wave.outcome(cell) is some(outcome) {
@@ -58,10 +132,26 @@ fn locate(grid: Grid, position: Position) -> Cell fails Refusal {
 }
 
 // The wave only spreads while a query is waiting for it. A later query resumes it where it paused.
-pub fn Drill.has_work(self) -> Bool { @wave is not none and not @open.is_empty() }
+pub fn Drill.has_work(self) -> Bool {
+  claim if @revision > 0 and @open_count > 0 { result }
+
+  @wave is not none and not @open.is_empty()
+}
 
 // Does one small piece of work, and returns the answer that it led to, if any.
 pub fn Drill.advance(edit self) -> Answer? {
+  claim @sources == old @sources and @grid == old @grid
+  claim if result is some(answer) { @stands_by(answer) }
+
+  // A query stays open unless it's in the answer, and then it's closed.
+  claim every cell: Cell {
+    if result is some(answer) and answer.cell == cell {
+      answer.names == (old self).waiting_at(cell) and @waiting_at(cell).size == 0
+    } else {
+      @waiting_at(cell) == (old self).waiting_at(cell)
+    }
+  }
+
   if @open.is_empty() { return none }
   edit wave = @wave else return none
   cell = if wave.is_finished() { @open.key_at(0) } else { try wave.advance() }

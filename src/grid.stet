@@ -122,6 +122,8 @@ pub fn Area.between(a: Cell, b: Cell) -> Area {
 }
 
 pub fn Grid.has_water_in(self, area: Area) -> Bool {
+  claim result == any cell: Cell { is_inside(area, cell) and is_sea(self, cell) }
+
   for row in area.first.row..=area.last.row {
     for column in area.first.column..=area.last.column {
       if @is_water(Cell { column, row }) { return true }
