@@ -82,3 +82,34 @@ pub spec fn is_unbeaten(grid: Grid, source: Area, cell: Cell, time: Int) -> Bool
 pub spec fn is_cut_off(grid: Grid, source: Area, cell: Cell) -> Bool {
   every route: Route { not leads_to(grid, source, route.cells, cell) }
 }
+
+// A straight line of cells. The cells of a diagonal touch only at their corners.
+pub type Line = row(Int) | column(Int) | rising(Int) | falling(Int)
+
+// This is 0 on the line, and its sign tells the two sides apart.
+pub spec fn offset(line: Line, column: Int, row: Int) -> Int {
+  match line {
+    :row(at) => row - at
+    :column(at) => column - at
+    :rising(at) => column + row - at
+    :falling(at) => column - row - at
+  }
+}
+
+// The harm that the rule for a step has to prevent: a wave on the far side of a wall of land, even
+// one that's a single cell thick.
+pub proof fn a_wall_stops_the_wave(grid: Grid, source: Area, wall: Line, cells: [Cell], end: Cell) {
+  require every cell: Cell {
+    if offset(wall, cell.column, cell.row) == 0 { not is_sea(grid, cell) }
+  }
+
+  require leads_to(grid, source, cells, end)
+  claim (offset(wall, end.column, end.row) > 0) == (offset(wall, cells[0].column, cells[0].row) > 0)
+
+  if cells.size > 1 {
+    previous = cells[cells.size - 2]
+    a_wall_stops_the_wave(grid, source, wall, cells[..cells.size - 1], previous)
+    prove is_sea(grid, Cell { column: previous.column, row: end.row })
+      or is_sea(grid, Cell { column: end.column, row: previous.row })
+  }
+}
