@@ -109,7 +109,5 @@ pub proof fn a_wall_stops_the_wave(grid: Grid, source: Area, wall: Line, cells: 
   if cells.size > 1 {
     previous = cells[cells.size - 2]
     a_wall_stops_the_wave(grid, source, wall, cells[..cells.size - 1], previous)
-    prove is_sea(grid, Cell { column: previous.column, row: end.row })
-      or is_sea(grid, Cell { column: end.column, row: previous.row })
   }
 }

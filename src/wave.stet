@@ -29,15 +29,6 @@ pub fn Wave.new(take grid: Frozen<Grid>, source: Area) -> Wave {
 
   var front = Front(grid.shape)
   for row in Int(source.first.row)..Int(source.last.row) + 1 {
-    invariant every cell: Cell {
-      front.mark_at(cell)
-        == if is_inside(source, cell) and is_sea(grid, cell) and cell.row < row {
-          :due(0)
-        } else {
-          :unseen
-        }
-    }
-
     for column in Int(source.first.column)..Int(source.last.column) + 1 {
       invariant every cell: Cell {
         front.mark_at(cell)
@@ -95,6 +86,8 @@ pub fn Wave.advance(edit self) -> Cell? {
 
   spec earlier = @front
   Visit { time, cell } = try @front.reach_next()
+
+  // Every route here passes through the front, on which nothing was due sooner.
   prove every route: Route {
     if leads_to(@grid, @source, route.cells, cell) { route_micros(@grid, route.cells) >= time }
   } by {

@@ -77,9 +77,7 @@ proof fn can_continue(grid: Grid, source: Area, from: Cell, time: Int, to: Cell)
     }
   } by {
     longer = Route { cells: route.cells + [to] }
-    prove longer.cells[..longer.cells.size - 1] == route.cells
     prove leads_to(grid, source, longer.cells, to)
-    prove route_micros(grid, longer.cells) == time + step_micros(grid, from, to)
   }
 }
 
@@ -97,8 +95,9 @@ proof fn crosses_front(grid: Grid, source: Area, front: Front, cells: [Cell], en
     previous = cells[cells.size - 2]
     route = Route { cells: cells[..cells.size - 1] }
     if front.mark_at(previous) is :reached(time) {
-      prove time <= route_micros(grid, route.cells)
-      prove is_due_by(front.mark_at(end), route_micros(grid, cells))
+      // The route's last step has been offered, so `end` itself is on the front.
+      prove is_due_by(front.mark_at(end), time + step_micros(grid, previous, end))
+      prove time <= route_micros(grid, route.cells)  // No route beats a reached time.
     } else {
       crosses_front(grid, source, front, route.cells, previous)
     }
