@@ -1,0 +1,34 @@
+import ./charts { chart }
+
+test "times are rounded down to the millisecond" {
+  expect seconds(0) == "0.000"
+  expect seconds(2_999) == "0.002"
+  expect seconds(59_999_999) == "59.999"
+  expect seconds(86_400_050_000) == "86400.050"
+}
+
+test "a name may have 64 bytes, and has to be UTF-8" {
+  name = "é".repeat(32)
+  expect parse_command("ask {name} 1 2") == :ask(name, Position { column: 1, row: 2 })
+  expect parse_command(concat(["ask ", [u8(255)], " 1 2"])) fails BadInput { .. }
+}
+
+test "any bytes are read or rejected, without a panic" (bytes: [u8]) {
+  line = concat([each("", "grid 1 1 ", "ask a 1 ", "source 1 1 1 "), bytes])
+  _ = parse_shape(line) catch _ {}
+  _ = parse_row(line, 1) catch _ {}
+  _ = parse_command(line) catch _ {}
+}
+
+test "any position off the grid is refused" (column: Int, row: Int) {
+  var drill = Drill(chart(["~"]))
+  replies = ["ask a {column} {row}", "source 0 0 {column} {row}"].map(
+    line => reply_to(parse_command(line), edit drill)
+  )
+  expect replies
+    == if column == 0 and row == 0 {
+      ["", "revision 1 1\n"]
+    } else {
+      ["refused ask a off-grid\n", "refused source off-grid\n"]
+    }
+}
