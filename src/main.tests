@@ -156,3 +156,27 @@ test "a console that leaves takes its drill with it" {
     expect send("a", strait + "status\n") == "ready\nstatus 0 0\n"
   })
 }
+
+test "a grid that trickles in has ten minutes" {
+  with_server(() => {
+    _ = send("a", "grid 1 100 1000\n")
+    for _ in 0..11 {
+      wait(50s, jumps: 2)
+      expect send("a", "5\n") == ""
+    }
+
+    wait(45s, jumps: 2)
+    expect last_words("a", "") == "error timed out\n"
+  })
+}
+
+test "queries that wait for a first source are kept through a long pause" {
+  with_server(() => {
+    _ = send("a", strait + "ask first 1 0\n")
+    wait(30 * minute, jumps: 5)
+    expect send("a", "ask second 2 0\n") == ""
+    wait(45 * minute, jumps: 5)
+    expect send("a", "source 0 0 0 0\n")
+      == "revision 1 2\narrival first 1 5.048\narrival second 1 10.096\n"
+  })
+}
