@@ -18,3 +18,17 @@
 4. An arrival time is that of the quickest way through the water, and deeper water is faster.
 5. Every accepted query is answered once. A revised source loses none and repeats none.
 6. A query is answered as soon as the wave reaches it, without waiting for the rest of the ocean.
+
+## Other rules that a user would notice
+- A connection has one grid. Another grid needs another connection.
+- A name is only a label. Queries may share one, and each gets its own answer.
+- Every accepted `source` is a new revision, even if it repeats the last one.
+- The wave pauses while no query is open, and a later query resumes it.
+- Times are rounded down, each step's to the microsecond and an answer's to the millisecond.
+- A last line with no line ending isn't run. It gets `error unfinished line`.
+- A grid has ten minutes to arrive. It waits up to 5 s for memory, and then gets
+  `error the server is full`.
+- A console may send 16 MiB before it reads, and is disconnected if it leaves output unread for a
+  minute.
+- At SIGTERM, open queries get about 9 s to be answered, and the console is then sent
+  `error the server is shutting down`.

@@ -1,3 +1,98 @@
 # Wave Arrival Questions
 
-A tsunami drill server. SPEC.md says what it's for.
+A tsunami drill server. A console sends a depth grid, a source area and coastal queries over one TCP
+connection. The queries share one wavefront, and each is answered as soon as the front reaches it,
+before the rest of the ocean is calculated. A revised source moves the open queries to a new
+calculation.
+
+## Running it
+
+    stet build
+    tmp/main --listen 127.0.0.1:9000
+
+There's no sign-in, and nothing is saved. A drill lasts as long as its connection. Here's one, from
+bash in another terminal. The lagoon touches the sea only between two corners of land.
+
+    exec 3<>/dev/tcp/127.0.0.1/9000
+    cat >&3 <<END
+    grid 5 3 10000
+    4000 4000 3000  200   20
+    4000 4000 1000   50    0
+    4000 2000  100    0    5
+    ask harbor 4 0
+    ask cape 2 2
+    ask lagoon 4 2
+    source 0 0 0 1
+    END
+    head -5 <&3
+
+It prints:
+
+    ready
+    revision 1 3
+    arrival cape 1 281.510
+    arrival harbor 1 716.736
+    unreachable lagoon 1
+
+## The protocol
+
+Each message is a line of words, which ends in LF or CR LF. Numbers in commands are whole. A console
+needn't wait for a reply before it sends more.
+
+It starts with `grid COLUMNS ROWS CELL_METERS`, and then a line of depths for each row. Cells are
+square. A depth is in meters below sea level, so **0 or less is land**. Columns and rows count from
+0. The server replies `ready`, and then takes these commands in any order:
+
+| Command | Reply |
+|-|-|
+| `source COLUMN ROW COLUMN ROW` | `revision N OPEN`. A new wave starts from the water in the rectangle with those opposite corners, and takes over the OPEN queries. Revisions count from 1. |
+| `ask NAME COLUMN ROW` | One answer, once it's known: `arrival NAME REVISION SECONDS` or `unreachable NAME REVISION`. Until then the query is open. |
+| `status` | `status REVISION OPEN`. The revision is 0 before the first source. |
+
+- SECONDS is the travel time from the source. `unreachable` means that no water leads there, and
+  comes only when the wave has nowhere left to go.
+- Answers come as the wave reaches them, and not in the order asked. A query behind the front is
+  answered at once. After a `revision` line, no answer names an earlier revision.
+- `refused source WHY` and `refused ask NAME WHY` change nothing, and the drill goes on. WHY is
+  `off-grid`, `on-land` (the query's cell, or the whole source) or `too-many` (open queries).
+- `error REASON` ends the connection, as after a line that can't be read. Open queries then get no
+  answer, which doesn't mean that they're unreachable.
+- A console that closes its sending side still gets its answers.
+
+The wave moves at √(9.81 × depth) meters a second, from a cell to any of the eight around it. It may
+round one corner of land, but not pass between two. Since it has only eight directions, a time in
+open water can be up to 8.3% later than a straight line's. The grid is flat, and doesn't wrap around.
+
+| Limit | |
+|-|-|
+| Grid | 4,096 cells a side, and 4,194,304 in all. That takes 0.5 to 4 s to calculate in full |
+| Cell and depth | 1 to 100,000 m wide, and -12,000 to 12,000 m deep |
+| Open queries | 100,000 |
+| Name, command and row | 64 bytes of printable UTF-8 with no spaces, 256 bytes and 64 KiB |
+| Silence | An hour with nothing to calculate, or a minute before `ready` or within a line |
+| Memory | A drill reserves 32 MiB and 64 bytes a cell. All drills get three quarters of `STET_MEMORY` (by default, the machine's), and one address gets half |
+
+## What's proved, and what's tested
+
+These are proved for every grid, and for any order of sources, queries and calculation. src/routes.stet
+defines a route and its time.
+
+- The wave never crosses land, nor passes between two corners of it. No route gets through a straight
+  or diagonal wall that's one cell thick.
+- An arrival time is exactly that of the quickest route, and deeper water is never slower.
+- A location is called unreachable only if no route leads there, however little has been calculated.
+- Every answer names the latest revision, and is right for that revision's source.
+- A query stays open until it's answered, and is then closed. A revision loses none and repeats none.
+- No query stays open at a cell that the wave has reached.
+- A source that's on the grid and has some water is accepted, and so is a query on water while
+  there's room. A refusal changes nothing.
+
+The proofs are about the drill's own values. These are only tested:
+
+- Reading the grid and commands, and writing and sending each answer as a line.
+- That the speed is √(9.81 × depth), and that the calculation ends, so every query gets its answer.
+  Small random drills are compared with a separate model.
+- That commands and other consoles are served in mid-calculation, the limits, and shutting down.
+  test/full_size.py runs the largest grid and 100,000 queries through the built server.
+
+Indexes and arithmetic are checked at run time. A failed check would end just that connection.
