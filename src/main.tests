@@ -1,6 +1,8 @@
 // These tests run the real main on a simulated network and clock.
 import tasks
 import server/scenarios { close, minute, wait, write_bytes }
+import ./console { Action, Script, Width }
+import ./model { Place, Seabed }
 
 with scenarios
 
@@ -68,6 +70,53 @@ test "queries are answered in order of arrival, and the unreachable ones last" {
     ]
     expect send("a", "ask far 0 0\nstatus\n") == "arrival far 1 0.000\nstatus 1 0\n"
   })
+}
+
+test "land above sea level stops the wave, as land at sea level does" {
+  with_server(() => {
+    _ = send("a", "grid 3 2 1000\n4000 -1 4000\n4000 -12000 4000\nsource 0 0 0 1\n")
+    expect send("a", "ask hill 1 1\nask lake 2 0\n")
+      == "refused ask hill on-land\nunreachable lake 1\n"
+    expect send("a", "source 1 0 1 1\n") == "refused source on-land\n"
+  })
+}
+
+test "a time follows from the depths and the cell's width that were sent" {
+  // Each is half of the width over sqrt(9.81 * depth), for both depths.
+  cases = [(1, "1 1", "0.319"), (10_000, "20 3000", "386.106"), (100_000, "1 12000", "16109.500")]
+  with_server(() => {
+    for (width, depths, seconds) in cases {
+      expect send("{width}", "grid 2 1 {width}\n{depths}\nsource 0 0 0 0\nask port 1 0\n")
+        == "ready\nrevision 1 0\narrival port 1 {seconds}\n"
+    }
+  })
+}
+
+test "queries at one cell each get an answer, even if they share a name" {
+  with_server(() => {
+    _ = send("a", strait + "ask a 1 0\nask b 1 0\nask a 1 0\nask c 5 0\nask d 5 0\n")
+    expect send("a", "source 0 0 0 0\n").lines() == [
+      "revision 1 5",
+      "arrival a 1 5.048",
+      "arrival b 1 5.048",
+      "arrival a 1 5.048",
+      "unreachable c 1",
+      "unreachable d 1",
+    ]
+  })
+}
+
+test "whatever a console sends, and however it's split, what it reads agrees with the model" (
+  size: (Place, Place),
+  width: Width,
+  seabed: Seabed,
+  more: [Seabed],
+  actions: [Action],
+  cut: u16,
+) {
+  script = Script(model.ocean(size.0, size.1, seabed, more), width, actions)
+  at = Int(cut) % script.input.size
+  with_server(() => script.check(send("a", script.input[..at]) + send("a", script.input[at..])))
 }
 
 test "a revision in mid-calculation moves the open queries, and leaves the answered ones" {

@@ -18,8 +18,13 @@ pub fn ocean(
   }))
 }
 
-// The seconds until the wave reaches each cell that it can, by column and row, for 1 km cells.
-pub fn arrivals(depths: [List<Int>], first: (Int, Int), last: (Int, Int)) -> Map<(Int, Int), F64> {
+// The seconds until the wave reaches each cell that it can, by column and row.
+pub fn arrivals(
+  depths: [List<Int>],
+  first: (Int, Int),
+  last: (Int, Int),
+  cell_meters: Int = 1000,
+) -> Map<(Int, Int), F64> {
   var times = Map<(Int, Int), F64>()
   for x in first.0..=last.0 {
     for y in first.1..=last.1 {
@@ -33,7 +38,7 @@ pub fn arrivals(depths: [List<Int>], first: (Int, Int), last: (Int, Int)) -> Map
       for (dx, dy) in [(1, 0), (-1, 0), (0, 1), (0, -1), (1, 1), (1, -1), (-1, 1), (-1, -1)] {
         if speed(depths, x + dx, y + dy) == 0.0 { continue }
         if speed(depths, x + dx, y) == 0.0 and speed(depths, x, y + dy) == 0.0 { continue }
-        half = if dx == 0 or dy == 0 { 500.0 } else { 707.1 }
+        half = F64(cell_meters) * if dx == 0 or dy == 0 { 0.5 } else { 0.7071 }
         arrival = time + half / speed(depths, x, y) + half / speed(depths, x + dx, y + dy)
         if arrival < (times.get((x + dx, y + dy)) else F64.infinity()) {
           times[(x + dx, y + dy)] = arrival
