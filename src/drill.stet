@@ -31,6 +31,9 @@ pub type Drill {
   }
   claim @open_count == @open.values().sum(names => names.size) and @open_count <= max_open_queries
 
+  // Queries wait only on water. One on land would end as `unreachable`, which reads as safe.
+  claim every cell, names in @open { is_sea(@grid, cell) and names.size > 0 }
+
   // No query is left waiting at a cell that the wave has reached.
   claim if @wave is some(wave) {
     every cell, _ in @open { not wave.has_reached(cell) }
@@ -40,9 +43,10 @@ spec fn Drill.waiting_at(self, cell: Cell) -> [Text] {
   if @open.get(cell) is some(names) { names } else { [] }
 }
 
-// The answer names the latest revision, and is right for that revision's source.
+// The answer is about water, names the latest revision, and is right for that revision's source.
 spec fn Drill.stands_by(self, answer: Answer) -> Bool {
-  1 <= answer.revision == @revision
+  is_sea(@grid, answer.cell)
+    and 1 <= answer.revision == @revision
     and is_right(@grid, @sources[answer.revision - 1], answer.cell, answer.outcome)
 }
 
@@ -59,15 +63,37 @@ spec fn is_between(cell: Cell, a: Position, b: Position) -> Bool {
     and min(a.row, b.row) <= cell.row <= max(a.row, b.row)
 }
 
-pub fn Drill.new(take grid: Grid) -> Drill { Drill { grid: Frozen.of(grid) } }
+// Why a source has to be refused, if it does.
+spec fn Drill.source_refusal(self, corner: Position, opposite: Position) -> Refusal? {
+  if not is_on(@grid, corner) or not is_on(@grid, opposite) { return :off_grid }
+  has_water = any cell: Cell { is_between(cell, corner, opposite) and is_sea(@grid, cell) }
+  if has_water { none } else { :on_land }
+}
+
+// Why a query has to be refused, if it does. One that can be answered at once needs no room.
+spec fn Drill.query_refusal(self, position: Position) -> Refusal? {
+  if not is_on(@grid, position) { return :off_grid }
+  if pace_at(@grid, position.column, position.row) == 0 { return :on_land }
+  if @open_count == max_open_queries and not @has_calculated(position) { :too_many } else { none }
+}
+
+spec fn Drill.has_calculated(self, position: Position) -> Bool {
+  @wave is some(wave)
+    and is_on(@grid, position)
+    and (wave.is_finished()
+      or wave.has_reached(Cell { column: u16(position.column), row: u16(position.row) }))
+}
+
+pub fn Drill.new(take grid: Grid) -> Drill {
+  claim result.grid == old grid and result.revision == 0 and result.open_count == 0
+
+  Drill { grid: Frozen.of(grid) }
+}
 
 // Starts a new calculation, which takes over the open queries.
 pub fn Drill.revise(edit self, corner: Position, opposite: Position) fails Refusal {
   claim identical(@open, old @open) and @grid == old @grid
-  claim succeeds
-    == (is_on(@grid, corner)
-      and is_on(@grid, opposite)
-      and any cell: Cell { is_between(cell, corner, opposite) and is_sea(@grid, cell) })
+  claim if (old self).source_refusal(corner, opposite) is some(why) { fails why } else { succeeds }
   claim if fails { identical(self, old self) }
   claim if succeeds {
     @revision == old @revision + 1 and @sources[..old @revision] == old @sources
@@ -95,11 +121,8 @@ pub fn Drill.revise(edit self, corner: Position, opposite: Position) fails Refus
 pub fn Drill.ask(edit self, name: Str, position: Position) -> Answer? fails Refusal {
   claim @sources == old @sources and @grid == old @grid
   claim if fails or result is not none { identical(self, old self) }
-  claim if pace_at(@grid, position.column, position.row) > 0
-      and old @open_count < max_open_queries {
-    succeeds
-  }
-
+  claim if (old self).query_refusal(position) is some(why) { fails why } else { succeeds }
+  claim if succeeds { (result is not none) == (old self).has_calculated(position) }
   claim if succeeds and result is some(answer) {
     answer.names == [name] and is_at(answer.cell, position) and @stands_by(answer)
   }

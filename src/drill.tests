@@ -83,6 +83,24 @@ test "a query over the quota is refused, until an answer makes room" {
   expect drill.next_answer().names.size == 100_000
 }
 
+test "a query on land is refused, before a source and after the wave has finished" {
+  var drill = Drill(chart(["~#~"]))
+  expect drill.ask("town", at(1)) fails :on_land
+  drill.revise(at(0), at(0))
+  _ = drill.ask("lake", at(2))
+  expect drill.next_answer().outcome == :unreachable
+  expect drill.ask("town", at(1)) fails :on_land
+}
+
+test "a query behind the front is answered even when the quota is full" {
+  var drill = Drill(chart(["~~~"]))
+  drill.revise(at(0), at(0))
+  for _ in 0..100_000 { _ = drill.ask("far", at(2)) }
+  expect drill.advance() is none
+  expect drill.ask("ahead", at(1)) fails :too_many
+  expect drill.ask("behind", at(0))?.outcome == :arrives(0)
+}
+
 type Step = ask(Place, Place) | revise(Place, Place, Place, Place) | advance(Place)
 
 // What a console knows: its unanswered queries, and what the model says of its latest source.
