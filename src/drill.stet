@@ -156,15 +156,30 @@ fn locate(grid: Grid, position: Position) -> Cell fails Refusal {
 
 // The wave only spreads while a query is waiting for it. A later query resumes it where it paused.
 pub fn Drill.has_work(self) -> Bool {
-  claim if @revision > 0 and @open_count > 0 { result }
+  claim result == (@revision > 0 and @open_count > 0)
 
   @wave is not none and not @open.is_empty()
+}
+
+// A limit on the calls of `advance` until no query is open, unless there's a new source.
+spec fn Drill.work_left(self) -> Int {
+  claim result >= 0
+
+  @open_count + if @wave is some(wave) { wave.work_left() } else { 0 }
 }
 
 // Does one small piece of work, and returns the answer that it led to, if any.
 pub fn Drill.advance(edit self) -> Answer? {
   claim @sources == old @sources and @grid == old @grid
   claim if result is some(answer) { @stands_by(answer) }
+
+  // Every call gets nearer to the end, so the calculation can't go on forever.
+  claim terminates
+  claim if (old self).has_work() {
+    @work_left() < (old self).work_left()
+  } else {
+    identical(self, old self)
+  }
 
   // A query stays open unless it's in the answer, and then it's closed.
   claim every cell: Cell {

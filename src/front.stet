@@ -28,6 +28,14 @@ spec fn mark_in(marks: [List<Mark>], cell: Cell) -> Mark {
 
 pub spec fn Front.mark_at(self, cell: Cell) -> Mark { mark_in(@marks, cell) }
 
+pub spec fn Front.visit_count(self) -> Int { @visits.size }
+
+pub spec fn Front.unreached_count(self) -> Int {
+  claim result >= 0
+
+  @marks.sum(row => row.count(mark => mark is not :reached(_)))
+}
+
 // True if the cell has been reached, or will be by this time.
 pub spec fn is_due_by(mark: Mark, deadline: Int) -> Bool {
   mark is :reached(_) or (mark is :due(time) and time <= deadline)
@@ -35,6 +43,7 @@ pub spec fn is_due_by(mark: Mark, deadline: Int) -> Bool {
 
 pub fn Front.new(shape: Shape) -> Front {
   claim every cell: Cell { result.mark_at(cell) is :unseen }
+  claim result.visit_count() == 0 and result.unreached_count() == shape.columns * shape.rows
 
   Front { marks: List.filled(shape.rows, List.filled(shape.columns, Mark.unseen)), visits: Heap() }
 }
@@ -46,6 +55,7 @@ pub fn Front.mark(self, cell: Cell) -> Mark {
 }
 
 pub fn Front.is_empty(self) -> Bool {
+  claim result == (@visit_count() == 0)
   claim if result {
     every cell: Cell { @mark_at(cell) is not :due(_) }
   }
@@ -60,6 +70,9 @@ pub fn Front.offer(edit self, cell: Cell, time: Micros) {
   claim every other: Cell {
     other == cell or @mark_at(other) == (old self).mark_at(other)
   }
+
+  claim @unreached_count() == (old self).unreached_count()
+  claim @visit_count() <= (old self).visit_count() + 1
 
   is_improvement = match @marks[cell.row][cell.column] {
     :unseen => true
@@ -87,6 +100,9 @@ pub fn Front.reach_next(edit self) -> Visit? {
   claim every cell: Cell {
     if result is some(visit) and (old self).mark_at(cell) is :due(time) { visit.time <= time }
   }
+
+  claim @visit_count() == max((old self).visit_count() - 1, 0)
+  claim @unreached_count() == (old self).unreached_count() - Int(result is not none)
 
   visit = try @visits.pop(is_earlier)
   if @marks[visit.cell.row][visit.cell.column] is :reached(_) { return none }

@@ -62,6 +62,8 @@ pub fn Grid.is_water(self, cell: Cell) -> Bool {
 pub fn Grid.around(self, cell: Cell) -> Area {
   require @contains(cell)
   claim @contains(result.last)
+  claim 0 <= result.last.column - result.first.column <= 2
+  claim 0 <= result.last.row - result.first.row <= 2
   claim every next: Cell {
     if can_step(self, cell, next) { is_inside(result, next) }
   }

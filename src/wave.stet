@@ -21,15 +21,31 @@ pub type Wave { pub readonly grid: Frozen<Grid>, pub readonly source: Area, fron
   claim marks_are_true(@grid, @source, @front)
   claim covers_source(@grid, @source, @front)
   claim covers_steps(@grid, @front, none)
+  claim @work_left() <= 10 * @grid.shape.columns * @grid.shape.rows
+
+// A limit on the calls of `advance` until the wave is finished. Each call takes one visit off the
+// front, and reaching a cell adds at most nine.
+pub spec fn Wave.work_left(self) -> Int {
+  claim result >= 0
+
+  @front.visit_count() + 9 * @front.unreached_count()
+}
 
 // Starts a wave at time 0 from every water cell of the source.
 pub fn Wave.new(take grid: Frozen<Grid>, source: Area) -> Wave {
+  proved require grid.contains(source.last)
   claim result.grid == old grid and result.source == source
   claim every cell: Cell { not result.has_reached(cell) }
+  claim terminates
 
   var front = Front(grid.shape)
   for row in Int(source.first.row)..Int(source.last.row) + 1 {
+    invariant front.unreached_count() == grid.shape.columns * grid.shape.rows
+    invariant front.visit_count() <= min(row, grid.shape.rows) * grid.shape.columns
+
     for column in Int(source.first.column)..Int(source.last.column) + 1 {
+      invariant front.unreached_count() == grid.shape.columns * grid.shape.rows
+      invariant front.visit_count() <= row * grid.shape.columns + min(column, grid.shape.columns)
       invariant every cell: Cell {
         front.mark_at(cell)
           == if is_inside(source, cell) and is_sea(grid, cell) and is_before(cell, column, row) {
@@ -84,6 +100,9 @@ pub fn Wave.advance(edit self) -> Cell? {
     @has_reached(cell) == ((old self).has_reached(cell) or result == cell)
   }
 
+  claim terminates
+  claim @work_left() <= (old self).work_left() - Int(not (old self).is_finished())
+
   spec earlier = @front
   Visit { time, cell } = try @front.reach_next()
 
@@ -98,9 +117,14 @@ pub fn Wave.advance(edit self) -> Cell? {
   around = @grid.around(cell)
   for row in Int(around.first.row)..Int(around.last.row) + 1 {
     invariant has_offered(@grid, start, @front, cell, time, 0, row)
+    invariant @front.unreached_count() == start.unreached_count()
+    invariant @front.visit_count() <= start.visit_count() + 3 * (row - around.first.row)
 
     for column in Int(around.first.column)..Int(around.last.column) + 1 {
       invariant has_offered(@grid, start, @front, cell, time, column, row)
+      invariant @front.unreached_count() == start.unreached_count()
+      invariant @front.visit_count()
+        <= start.visit_count() + 3 * (row - around.first.row) + column - around.first.column
 
       next = Cell { column: u16(column), row: u16(row) }
       if @grid.step_time(cell, next) is some(step) { @front.offer(next, time + step) }
