@@ -14,7 +14,8 @@ pub type Rejection = too_large | full
 
 // Runs the drill once there's room for it, and keeps that room until it ends.
 pub fn admit<E>(shape: Shape, run_drill: fn() fails E) fails E | Rejection {
-  memory = runtime.read(:memory_limit) else Size.max_items()
+  limit = runtime.read(:memory_limit) else Size.max_items()
+  memory = Size.of(limit) else panic("the memory limit isn't a size")
   for_all_drills = Size(memory / 4 * 3)
   for_one_address = Size(memory / 2)
   bytes = shape.cell_count() * bytes_per_cell + bytes_for_queries

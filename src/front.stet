@@ -7,9 +7,11 @@ pub type Mark = unseen | due(Micros) | reached(Micros)
 pub data Visit { time: Micros, cell: Cell }
 
 pub type Front {
+  pub readonly shape: ProofOnly<Shape>,
   marks: List<List<Mark>>,
   visits: Heap<Visit>,  // When a due time improves, the later visit stays here, and is skipped.
 }
+  claim @marks.size == @shape.rows and every row in @marks { row.size == @shape.columns }
   claim is_heap(@visits.items(), is_earlier)
   claim every visit in @visits.items() { is_due_by(mark_in(@marks, visit.cell), visit.time) }
   claim every cell: Cell {
@@ -43,12 +45,18 @@ pub spec fn is_due_by(mark: Mark, deadline: Int) -> Bool {
 
 pub fn Front.new(shape: Shape) -> Front {
   claim every cell: Cell { result.mark_at(cell) is :unseen }
+  claim result.shape == shape
   claim result.visit_count() == 0 and result.unreached_count() == shape.columns * shape.rows
 
-  Front { marks: List.filled(shape.rows, List.filled(shape.columns, Mark.unseen)), visits: Heap() }
+  Front {
+    shape: proof_only(shape),
+    marks: List.filled(shape.rows, List.filled(shape.columns, Mark.unseen)),
+    visits: Heap(),
+  }
 }
 
 pub fn Front.mark(self, cell: Cell) -> Mark {
+  proved require cell.column < @shape.columns and cell.row < @shape.rows
   claim result == @mark_at(cell)
 
   @marks[cell.row][cell.column]
@@ -65,6 +73,8 @@ pub fn Front.is_empty(self) -> Bool {
 
 // Makes the cell due at this time, unless the wave is known to get there as soon.
 pub fn Front.offer(edit self, cell: Cell, time: Micros) {
+  proved require cell.column < @shape.columns and cell.row < @shape.rows
+  claim @shape == old @shape
   claim @mark_at(cell)
     == if is_due_by((old self).mark_at(cell), time) { (old self).mark_at(cell) } else { :due(time) }
   claim every other: Cell {
@@ -89,6 +99,7 @@ pub fn Front.offer(edit self, cell: Cell, time: Micros) {
 // Marks the cell that's due first as reached. Returns none if it only dropped an outdated visit, or
 // if the front is empty.
 pub fn Front.reach_next(edit self) -> Visit? {
+  claim @shape == old @shape
   claim every cell: Cell {
     if result is some(visit) and visit.cell == cell {
       (old self).mark_at(cell) == :due(visit.time) and @mark_at(cell) == :reached(visit.time)

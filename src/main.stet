@@ -3,6 +3,9 @@
 // A tsunami drill server. A console sends a depth grid, a source area and coastal queries, and each
 // query is answered as soon as the simulated wave reaches it.
 
+// A panic would end a drill, and leave its open queries without an answer.
+must only panic explicitly
+
 import cli
 import cores
 import net

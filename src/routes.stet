@@ -4,7 +4,7 @@ import ./grid { Area, Cell, Grid }
 
 // A cell's pace, or 0 if it's land or off the grid.
 pub spec fn pace_at(grid: Grid, column: Int, row: Int) -> Int {
-  claim result >= 0
+  claim 0 <= result <= 320_000_000
 
   if 0 <= row < grid.terrain.size
       and 0 <= column < grid.terrain[row].size
@@ -32,11 +32,14 @@ pub spec fn can_step(grid: Grid, from: Cell, to: Cell) -> Bool {
     and (pace_at(grid, from.column, to.row) > 0 or pace_at(grid, to.column, from.row) > 0)
 }
 
+// A diagonal step between the widest and shallowest cells takes less than this.
+pub const max_step_micros = 1 << 36
+
 // The step's length times the mean of the two paces. A diagonal is 1.4142 cells long.
 pub spec fn step_micros(grid: Grid, from: Cell, to: Cell) -> Int {
   opaque
 
-  claim result >= 0
+  claim 0 <= result <= max_step_micros
 
   length = if from.column == to.column or from.row == to.row { 10_000 } else { 14_142 }
   paces = pace_at(grid, from.column, from.row) + pace_at(grid, to.column, to.row)

@@ -4,8 +4,8 @@ part proofs/wave
 import ./front { Front, Visit, is_due_by }
 import ./grid { Area, Cell, Grid, Micros }
 import ./routes {
-  Route, can_arrive, can_step, is_cut_off, is_inside, is_sea, is_unbeaten, leads_to, route_micros,
-  step_micros,
+  Route, can_arrive, can_step, is_cut_off, is_inside, is_sea, is_unbeaten, leads_to,
+  max_step_micros, route_micros, step_micros,
 }
 
 pub type Outcome = arrives(Micros) | unreachable
@@ -21,6 +21,7 @@ pub type Wave { pub readonly grid: Frozen<Grid>, pub readonly source: Area, fron
   claim marks_are_true(@grid, @source, @front)
   claim covers_source(@grid, @source, @front)
   claim covers_steps(@grid, @front, none)
+  claim @front.shape == @grid.shape and times_are_bounded(@front)
   claim @work_left() <= 10 * @grid.shape.columns * @grid.shape.rows
 
 // A limit on the calls of `advance` until the wave is finished. Each call takes one visit off the
@@ -40,10 +41,12 @@ pub fn Wave.new(take grid: Frozen<Grid>, source: Area) -> Wave {
 
   var front = Front(grid.shape)
   for row in Int(source.first.row)..Int(source.last.row) + 1 {
+    invariant front.shape == grid.shape
     invariant front.unreached_count() == grid.shape.columns * grid.shape.rows
     invariant front.visit_count() <= min(row, grid.shape.rows) * grid.shape.columns
 
     for column in Int(source.first.column)..Int(source.last.column) + 1 {
+      invariant front.shape == grid.shape
       invariant front.unreached_count() == grid.shape.columns * grid.shape.rows
       invariant front.visit_count() <= row * grid.shape.columns + min(column, grid.shape.columns)
       invariant every cell: Cell {
@@ -75,6 +78,7 @@ pub fn Wave.is_finished(self) -> Bool { @front.is_empty() }
 
 // Returns none if the cell hasn't been calculated yet.
 pub fn Wave.outcome(self, cell: Cell) -> Outcome? {
+  proved require @grid.contains(cell)
   claim if result is some(outcome) { is_right(@grid, @source, cell, outcome) }
   claim (result is not none) == (@has_reached(cell) or @is_finished())
 
@@ -114,14 +118,18 @@ pub fn Wave.advance(edit self) -> Cell? {
   }
 
   spec start = @front
+  prove time
+    <= (@grid.shape.columns * @grid.shape.rows - earlier.unreached_count()) * max_step_micros
   around = @grid.around(cell)
   for row in Int(around.first.row)..Int(around.last.row) + 1 {
     invariant has_offered(@grid, start, @front, cell, time, 0, row)
+    invariant @front.shape == start.shape
     invariant @front.unreached_count() == start.unreached_count()
     invariant @front.visit_count() <= start.visit_count() + 3 * (row - around.first.row)
 
     for column in Int(around.first.column)..Int(around.last.column) + 1 {
       invariant has_offered(@grid, start, @front, cell, time, column, row)
+      invariant @front.shape == start.shape
       invariant @front.unreached_count() == start.unreached_count()
       invariant @front.visit_count()
         <= start.visit_count() + 3 * (row - around.first.row) + column - around.first.column

@@ -32,6 +32,14 @@ spec fn covers_steps(grid: Grid, front: Front, in_progress: Cell?) -> Bool {
   }
 }
 
+// No time is more than one step for each cell that's been reached, so a time can't overflow.
+spec fn times_are_bounded(front: Front) -> Bool {
+  reached_count = front.shape.columns * front.shape.rows - front.unreached_count()
+  reached_count >= 0 and every cell: Cell {
+    if front.mark_at(cell) is :due(time) { time <= reached_count * max_step_micros }
+  }
+}
+
 // True if a loop over rows, and then columns, has passed the cell when it gets to this place.
 spec fn is_before(cell: Cell, column: Int, row: Int) -> Bool {
   cell.row < row or (cell.row == row and cell.column < column)
