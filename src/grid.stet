@@ -24,8 +24,18 @@ pub data Grid { shape: Shape, terrain: List<List<Terrain>> }
 // therefore this constant divided by the depth.
 const pace_squared_at_one_meter = 101_936_799_184_505_606  // 10^18 / 9.81
 
+// A depth of 0 or less is land. Water's pace is 10^9 / sqrt(9.81 * depth), rounded down.
+pub spec fn is_terrain_at(depth: Int, terrain: Terrain) -> Bool {
+  match terrain {
+    :land => depth <= 0
+    :water(pace) =>
+      981 * depth * pace * pace <= 10.power(20) < 981 * depth * (pace + 1) * (pace + 1)
+  }
+}
+
 pub fn Terrain.at_depth(depth: Depth) -> Terrain {
   claim (result is :land) == (depth <= 0)
+  claim is_terrain_at(depth, result)
 
   if depth <= 0 { :land } else { :water(Pace((pace_squared_at_one_meter / depth).isqrt())) }
 }

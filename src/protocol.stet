@@ -1,6 +1,7 @@
 // The lines that a console sends and receives. README.md describes them for users.
 import ./drill { Answer, Drill, Position }
 import ./grid { CellMeters, Depth, Micros, Shape, Side, Terrain, max_cells, max_side }
+import ./lines
 import ./wave { Outcome }
 
 pub const max_command_size = 256
@@ -17,7 +18,10 @@ pub data BadInput { reason: Text }
 
 // Reads `grid COLUMNS ROWS CELL_METERS`.
 pub fn parse_shape(line: [u8]) -> Shape fails BadInput {
-  ["grid", columns, rows, cell_meters] = line.utf8_lossy().words().list()
+  claim succeeds == lines.is_shape_line(line)
+  claim if succeeds { lines.gives_shape(line, result) }
+
+  ["grid", columns, rows, cell_meters] = line.words().list()
     else fail BadInput { reason: "expected grid COLUMNS ROWS CELL_METERS" }
   shape = Shape {
     columns: parse_side(columns),
@@ -33,14 +37,22 @@ pub fn parse_shape(line: [u8]) -> Shape fails BadInput {
   shape
 }
 
-fn parse_side(word: Str) -> Side fails BadInput {
+fn parse_side(word: [u8]) -> Side fails BadInput {
   Side.of(parse_number(word)) else fail BadInput { reason: "a side has 1 to {max_side} cells" }
 }
 
 pub fn parse_row(line: [u8], columns: Side) -> List<Terrain> fails BadInput {
+  claim succeeds == lines.is_row_line(line, columns)
+  claim if succeeds { lines.gives_row(line, result) }
+
   var row = List<Terrain>()
   row.reserve(columns)
   for word in line.words() {
+    invariant row.size <= line.word_list().size
+      and _rest.remaining() == line.word_list()[row.size..]
+    invariant every i in 0..row.size { lines.is_depth(line.word_list()[i]) }
+    invariant every i, terrain in row { lines.gives_terrain(line.word_list()[i], terrain) }
+
     depth = Depth.of(parse_number(word))
       else fail BadInput { reason: "a depth is -12000 to 12000 meters" }
     row.push(Terrain.at_depth(depth))
