@@ -1,6 +1,9 @@
 // What the protocol's lines mean, written from README.md. Only claims use these definitions. They
 // call none of the code that they judge, and spell out its limits again.
+import ./drill { Answer, Position }
 import ./grid { Shape, Terrain, is_terrain_at }
+import ./protocol { Command }
+import ./wave { Outcome }
 
 // True if the word is a whole number in this range.
 spec fn is_number_in(word: [u8], low: Int, high: Int) -> Bool {
@@ -39,4 +42,57 @@ pub spec fn gives_terrain(word: [u8], terrain: Terrain) -> Bool {
 pub spec fn gives_row(line: [u8], row: [Terrain]) -> Bool {
   words = line.word_list()
   words.size == row.size and every i, terrain in row { gives_terrain(words[i], terrain) }
+}
+
+spec fn is_coordinate(word: [u8]) -> Bool { is_number_in(word, -(1 << 63), (1 << 63) - 1) }
+
+pub spec fn is_name(word: [u8]) -> Bool {
+  word.size <= 64
+    and word.utf8() is some(text)
+    and every char in text.chars { not char.is_unsafe_to_print() }
+}
+
+pub spec fn is_command_line(line: [u8]) -> Bool {
+  is_utf8(line) and match line.word_list() {
+    ["source", a, b, c, d] =>
+      is_coordinate(a) and is_coordinate(b) and is_coordinate(c) and is_coordinate(d)
+    ["ask", name, column, row] => is_name(name) and is_coordinate(column) and is_coordinate(row)
+    ["status"] => true
+    else => false
+  }
+}
+
+spec fn gives_position(column: [u8], row: [u8], position: Position) -> Bool {
+  parsed_int(column) == position.column and parsed_int(row) == position.row
+}
+
+pub spec fn gives_command(line: [u8], command: Command) -> Bool {
+  words = line.word_list()
+  match command {
+    :source(corner, opposite) => words is ["source", a, b, c, d]
+      and gives_position(a, b, corner)
+      and gives_position(c, d, opposite)
+    :ask(name, at) =>
+      words is ["ask", word, column, row] and word == name.bytes and gives_position(column, row, at)
+    :status => words is ["status"]
+  }
+}
+
+// A time in microseconds, as seconds with three places. It's rounded down.
+spec fn seconds_text(micros: Int) -> [u8] {
+  milliseconds = micros / 1000
+  signed_decimal(milliseconds / 1000) + "." + zero_padded(milliseconds % 1000, 3)
+}
+
+spec fn answer_text(name: [u8], revision: Int, outcome: Outcome) -> [u8] {
+  match outcome {
+    :arrives(time) =>
+      "arrival " + name + " " + signed_decimal(revision) + " " + seconds_text(time) + "\n"
+    :unreachable => "unreachable " + name + " " + signed_decimal(revision) + "\n"
+  }
+}
+
+// One line for each of the answer's queries, and nothing else.
+pub spec fn answers_text(answer: Answer) -> [u8] {
+  answer.names.flat_map(name => answer_text(name.bytes, answer.revision, answer.outcome))
 }

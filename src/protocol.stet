@@ -66,6 +66,9 @@ pub fn parse_row(line: [u8], columns: Side) -> List<Terrain> fails BadInput {
 }
 
 pub fn parse_command(line: [u8]) -> Command fails BadInput {
+  claim succeeds == lines.is_command_line(line)
+  claim if succeeds { lines.gives_command(line, result) }
+
   text = line.utf8() else fail BadInput { reason: "a command has to be UTF-8" }
   match text.words().list() {
     ["source", column, row, other_column, other_row] =>
@@ -80,6 +83,9 @@ pub fn parse_command(line: [u8]) -> Command fails BadInput {
 
 // A name is sent back in its answer, where a control character could make it pass for another line.
 fn parse_name(word: Str) -> Text fails BadInput {
+  claim succeeds == lines.is_name(word.bytes)
+  claim if succeeds { result == word }
+
   if word.size > max_name_size or word.chars.any(char => char.is_unsafe_to_print()) {
     fail BadInput { reason: "a name is at most {max_name_size} bytes of printable text" }
   }
@@ -115,6 +121,8 @@ pub fn reply_to(command: Command, edit drill: Drill) -> Text {
 }
 
 pub fn answer_lines(answer: Answer) -> Text {
+  claim result.bytes == lines.answers_text(answer)
+
   answer.names.map(name => answer_line(name, answer.revision, answer.outcome)).join("")
 }
 
