@@ -64,24 +64,56 @@ spec fn is_between(cell: Cell, a: Position, b: Position) -> Bool {
 }
 
 // Why a source has to be refused, if it does.
-spec fn Drill.source_refusal(self, corner: Position, opposite: Position) -> Refusal? {
+pub spec fn Drill.source_refusal(self, corner: Position, opposite: Position) -> Refusal? {
   if not is_on(@grid, corner) or not is_on(@grid, opposite) { return :off_grid }
   has_water = any cell: Cell { is_between(cell, corner, opposite) and is_sea(@grid, cell) }
   if has_water { none } else { :on_land }
 }
 
 // Why a query has to be refused, if it does. One that can be answered at once needs no room.
-spec fn Drill.query_refusal(self, position: Position) -> Refusal? {
+pub spec fn Drill.query_refusal(self, position: Position) -> Refusal? {
   if not is_on(@grid, position) { return :off_grid }
   if pace_at(@grid, position.column, position.row) == 0 { return :on_land }
   if @open_count == max_open_queries and not @has_calculated(position) { :too_many } else { none }
 }
 
-spec fn Drill.has_calculated(self, position: Position) -> Bool {
+pub spec fn Drill.has_calculated(self, position: Position) -> Bool {
   @wave is some(wave)
     and is_on(@grid, position)
     and (wave.is_finished()
       or wave.has_reached(Cell { column: u16(position.column), row: u16(position.row) }))
+}
+
+// The next revision starts from the rectangle with these corners, and has the same open queries.
+pub spec fn Drill.is_revision_of(
+  self,
+  before: Drill,
+  corner: Position,
+  opposite: Position,
+) -> Bool {
+  @grid == before.grid
+    and identical(@open, before.open)
+    and @revision == before.revision + 1
+    and @sources[..before.revision] == before.sources
+    and every cell: Cell {
+      is_inside(@sources[before.revision], cell) == is_between(cell, corner, opposite)
+    }
+}
+
+pub spec fn Drill.answers_query(self, answer: Answer, name: Str, position: Position) -> Bool {
+  answer.names == [name] and is_at(answer.cell, position) and @stands_by(answer)
+}
+
+// This query has joined the open ones, and the grid and the sources are as they were.
+pub spec fn Drill.has_opened(self, before: Drill, name: Str, position: Position) -> Bool {
+  @grid == before.grid and @sources == before.sources and every cell: Cell {
+    @waiting_at(cell)
+      == if is_at(cell, position) {
+        before.waiting_at(cell) + [name]
+      } else {
+        before.waiting_at(cell)
+      }
+  }
 }
 
 pub fn Drill.new(take grid: Grid) -> Drill {
@@ -92,18 +124,9 @@ pub fn Drill.new(take grid: Grid) -> Drill {
 
 // Starts a new calculation, which takes over the open queries.
 pub fn Drill.revise(edit self, corner: Position, opposite: Position) fails Refusal {
-  claim identical(@open, old @open) and @grid == old @grid
   claim if (old self).source_refusal(corner, opposite) is some(why) { fails why } else { succeeds }
   claim if fails { identical(self, old self) }
-  claim if succeeds {
-    @revision == old @revision + 1 and @sources[..old @revision] == old @sources
-  }
-
-  claim if succeeds {
-    every cell: Cell {
-      is_inside(@sources[@revision - 1], cell) == is_between(cell, corner, opposite)
-    }
-  }
+  claim if succeeds { @is_revision_of(old self, corner, opposite) }
 
   source = Area.between(locate(@grid, corner), locate(@grid, opposite))
 
@@ -119,24 +142,11 @@ pub fn Drill.revise(edit self, corner: Position, opposite: Position) fails Refus
 // Returns the answer if it's known already. Otherwise the query stays open until `advance` answers
 // it.
 pub fn Drill.ask(edit self, name: Str, position: Position) -> Answer? fails Refusal {
-  claim @sources == old @sources and @grid == old @grid
-  claim if fails or result is not none { identical(self, old self) }
   claim if (old self).query_refusal(position) is some(why) { fails why } else { succeeds }
+  claim if fails or result is not none { identical(self, old self) }
   claim if succeeds { (result is not none) == (old self).has_calculated(position) }
-  claim if succeeds and result is some(answer) {
-    answer.names == [name] and is_at(answer.cell, position) and @stands_by(answer)
-  }
-
-  claim if succeeds and result is none {
-    every cell: Cell {
-      @waiting_at(cell)
-        == if is_at(cell, position) {
-          (old self).waiting_at(cell) + [name]
-        } else {
-          (old self).waiting_at(cell)
-        }
-    }
-  }
+  claim if succeeds and result is some(answer) { @answers_query(answer, name, position) }
+  claim if succeeds and result is none { @has_opened(old self, name, position) }
 
   cell = locate(@grid, position)
   if not @grid.is_water(cell) { fail Refusal.on_land }

@@ -1,6 +1,6 @@
 // What the protocol's lines mean, written from README.md. Only claims use these definitions. They
 // call none of the code that they judge, and spell out its limits again.
-import ./drill { Answer, Position }
+import ./drill { Answer, Drill, Position, Refusal }
 import ./grid { Shape, Terrain, is_terrain_at }
 import ./protocol { Command }
 import ./wave { Outcome }
@@ -95,4 +95,38 @@ spec fn answer_text(name: [u8], revision: Int, outcome: Outcome) -> [u8] {
 // One line for each of the answer's queries, and nothing else.
 pub spec fn answers_text(answer: Answer) -> [u8] {
   answer.names.flat_map(name => answer_text(name.bytes, answer.revision, answer.outcome))
+}
+
+spec fn refusal_text(why: Refusal) -> [u8] {
+  match why {
+    :off_grid => "off-grid"
+    :on_land => "on-land"
+    :too_many => "too-many"
+  }
+}
+
+spec fn counts_text(drill: Drill) -> [u8] {
+  signed_decimal(drill.revision) + " " + signed_decimal(drill.open_count) + "\n"
+}
+
+// The command takes the drill from `before` to `after`, and `reply` is what the console is told.
+pub spec fn carries_out(command: Command, before: Drill, after: Drill, reply: [u8]) -> Bool {
+  match command {
+    :source(corner, opposite) => if before.source_refusal(corner, opposite) is some(why) {
+      identical(after, before) and reply == "refused source " + refusal_text(why) + "\n"
+    } else {
+      after.is_revision_of(before, corner, opposite) and reply == "revision " + counts_text(after)
+    }
+    :ask(name, at) => if before.query_refusal(at) is some(why) {
+      identical(after, before)
+        and reply == "refused ask " + name.bytes + " " + refusal_text(why) + "\n"
+    } else if before.has_calculated(at) {
+      identical(after, before) and any answer: Answer {
+        before.answers_query(answer, name, at) and reply == answers_text(answer)
+      }
+    } else {
+      after.has_opened(before, name, at) and reply == ""
+    }
+    :status => identical(after, before) and reply == "status " + counts_text(after)
+  }
 }

@@ -104,6 +104,8 @@ fn parse_number(word: [u8]) -> Int fails BadInput {
 // Carries out the command, and returns what to send at once. That's nothing for a query that stays
 // open.
 pub fn reply_to(command: Command, edit drill: Drill) -> Text {
+  claim lines.carries_out(command, old drill, drill, result.bytes)
+
   match command {
     :source(corner, opposite) => {
       drill.revise(corner, opposite) catch refusal { return "refused source {refusal.word}\n" }
