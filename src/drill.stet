@@ -18,7 +18,7 @@ pub table Refusal | word: Str {
 }
 
 pub type Drill {
-  grid: Frozen<Grid>,
+  pub readonly grid: Frozen<Grid>,
   wave: Wave? = none,  // There's none until the first source, which is revision 1.
   pub readonly revision: Size = 0,
   open: Map<Cell, List<Text>> = Map(),

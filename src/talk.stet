@@ -5,6 +5,7 @@ import server/listener { Connection, EndReason }
 import ./admission
 import ./drill { Drill }
 import ./grid { Grid, Shape, Terrain }
+import ./lines
 import ./protocol { BadInput, error_line, max_command_size, max_row_size }
 
 // A turn takes well under a millisecond, so answers leave promptly and a revision isn't kept
@@ -40,6 +41,12 @@ pub fn handle_connection(edit connection: Connection) fails EndReason {
 }
 
 fn serve_console(edit connection: Connection) {
+  claim before run_drill(_, shape) {
+    Connection.read_line.calls.size == 1
+      and last Connection.read_line returned line
+      and lines.gives_shape(line, shape)
+  }
+
   connection.mark_idle()
   shape = protocol.parse_shape(connection.read_line(max_command_size))
   admission.admit(shape, () => run_drill(edit connection, shape)) catch admission.Rejection(why) {
@@ -51,6 +58,10 @@ fn serve_console(edit connection: Connection) {
 }
 
 fn run_drill(edit connection: Connection, shape: Shape) {
+  // Every turn works on the grid that the console sent.
+  claim before read_grid(_, read_shape) { read_shape == shape and read_grid never called }
+  claim before take_turn(_, drill) { last read_grid returned grid and drill.grid == grid }
+
   var drill = Drill(read_grid(edit connection, shape))
   send(edit connection, "ready\n")
   connection.idle_timeout = idle_drill_timeout
@@ -58,8 +69,21 @@ fn run_drill(edit connection: Connection, shape: Shape) {
 }
 
 fn read_grid(edit connection: Connection, shape: Shape) -> Grid {
+  claim if succeeds {
+    result.shape == shape
+      and Connection.read_line.calls.size == shape.rows
+      and every row, call in Connection.read_line.calls {
+        call.result is some(line) and lines.gives_row(line, result.terrain[row])
+      }
+  }
+
   var terrain = List<List<Terrain>>()
   for row in 0..shape.rows {
+    invariant terrain.size == row and Connection.read_line.calls.size == row
+    invariant every i, call in Connection.read_line.calls {
+      call.result is some(text) and lines.gives_row(text, terrain[i])
+    }
+
     line = connection.read_line(max_row_size)
     terrain.push(protocol.parse_row(line, shape.columns) catch bad {
       fail BadInput { reason: "row {row}: {bad.reason}" }
@@ -71,6 +95,8 @@ fn read_grid(edit connection: Connection, shape: Shape) -> Grid {
 
 // Commands and the wave take turns, so that neither can hold up the other.
 fn take_turn(edit connection: Connection, edit drill: Drill) {
+  claim drill.grid == old drill.grid
+
   var output = ""
   run_commands(edit connection, edit drill, edit output) catch e {
     send(edit connection, output)
