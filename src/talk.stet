@@ -93,9 +93,43 @@ fn read_grid(edit connection: Connection, shape: Shape) -> Grid {
   Grid { shape, terrain }
 }
 
+// The replies to the commands that have been run so far.
+spec fn replies_so_far() -> [u8] {
+  protocol.reply_to.calls.flat_map(call => if call.result is some(reply) {
+    reply.bytes
+  } else {
+    []
+  })
+}
+
+// The lines for the answers that the wave has led to so far.
+spec fn answers_so_far() -> [u8] {
+  Drill.advance.calls.flat_map(call => if call.result is some(some(answer)) {
+    lines.answers_text(answer)
+  } else {
+    []
+  })
+}
+
 // Commands and the wave take turns, so that neither can hold up the other.
 fn take_turn(edit connection: Connection, edit drill: Drill) {
   claim drill.grid == old drill.grid
+
+  // A turn sends each of its replies and answers once, in the order that they were made.
+  claim send.calls.size == 1
+  claim before send(_, text) { text.bytes == replies_so_far() + answers_so_far() }
+  claim before protocol.reply_to(_, _) { Drill.advance never called and send never called }
+  claim before Drill.advance(_) { send never called }
+
+  // Nothing else is sent, and nothing else changes the drill.
+  claim never uses Connection.send_while_reading except [send]
+  claim never uses Connection.send except [send]
+  claim never uses Drill.ask except [protocol.reply_to]
+  claim never uses Drill.revise except [protocol.reply_to]
+  claim never uses Drill.new
+
+  // No number of commands can keep the wave from moving.
+  claim if succeeds and drill.has_work() { Drill.advance called }
 
   var output = ""
   run_commands(edit connection, edit drill, edit output) catch e {
@@ -104,11 +138,7 @@ fn take_turn(edit connection: Connection, edit drill: Drill) {
     fail e
   }
 
-  for _ in 0..advances_per_turn {
-    if not drill.has_work() { break }
-    if drill.advance() is some(answer) { output.add(protocol.answer_lines(answer)) }
-  }
-
+  spread_wave(edit drill, edit output)
   send(edit connection, output)
   if not tasks.yield_now() {
     connection.mark_idle()
@@ -119,6 +149,20 @@ fn take_turn(edit connection: Connection, edit drill: Drill) {
 // Runs commands that have arrived, and waits for one only if the wave has nothing to do. So open
 // queries are still answered after the console has closed its sending side, or after SIGTERM.
 fn run_commands(edit connection: Connection, edit drill: Drill, edit output: Text) {
+  // Each line that's read is run once, as the command that it spells.
+  claim before protocol.reply_to(command, _) {
+    protocol.reply_to.calls.size + 1 == Connection.read_line.calls.size
+      and last Connection.read_line returned line
+      and lines.gives_command(line, command)
+  }
+
+  claim if succeeds {
+    protocol.reply_to.calls.size == Connection.read_line.calls.size
+  }
+
+  claim output.bytes == (old output).bytes + replies_so_far()
+  claim drill.grid == old drill.grid
+
   if drill.has_work() {
     _ = connection.wait_for(never_woken, 0s, () => false)  // This collects input without waiting.
     if not has_line(connection) { return }
@@ -127,6 +171,9 @@ fn run_commands(edit connection: Connection, edit drill: Drill, edit output: Tex
   }
 
   for _ in 0..commands_per_turn {
+    invariant protocol.reply_to.calls.size == Connection.read_line.calls.size
+    invariant output.bytes == (old output).bytes + replies_so_far()
+
     command = protocol.parse_command(connection.read_line(max_command_size))
     output.add(protocol.reply_to(command, edit drill))
 
@@ -135,9 +182,25 @@ fn run_commands(edit connection: Connection, edit drill: Drill, edit output: Tex
   }
 }
 
+fn spread_wave(edit drill: Drill, edit output: Text) {
+  claim output.bytes == (old output).bytes + answers_so_far()
+  claim if drill.has_work() { Drill.advance called }
+  claim drill.grid == old drill.grid
+
+  for _ in 0..advances_per_turn {
+    invariant output.bytes == (old output).bytes + answers_so_far()
+
+    if not drill.has_work() { break }
+    if drill.advance() is some(answer) { output.add(protocol.answer_lines(answer)) }
+  }
+}
+
 fn has_line(connection: Connection) -> Bool { connection.buffered().has('\n') }
 
 fn send(edit connection: Connection, text: Str) {
+  claim Connection.send_while_reading.calls.size == Int(text != "")
+  claim before Connection.send_while_reading(_, bytes, _) { bytes == text.bytes }
+
   if not text.is_empty() { connection.send_while_reading(text, max_unread_input) }
 }
 
