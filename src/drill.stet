@@ -104,16 +104,19 @@ pub spec fn Drill.answers_query(self, answer: Answer, name: Str, position: Posit
   answer.names == [name] and is_at(answer.cell, position) and @stands_by(answer)
 }
 
-// This query has joined the open ones, and the grid and the sources are as they were.
+// This query has joined the open ones, and the calculation is as it was.
 pub spec fn Drill.has_opened(self, before: Drill, name: Str, position: Position) -> Bool {
-  @grid == before.grid and @sources == before.sources and every cell: Cell {
-    @waiting_at(cell)
-      == if is_at(cell, position) {
-        before.waiting_at(cell) + [name]
-      } else {
-        before.waiting_at(cell)
-      }
-  }
+  @grid == before.grid
+    and @sources == before.sources
+    and identical(@wave, before.wave)
+    and every cell: Cell {
+      @waiting_at(cell)
+        == if is_at(cell, position) {
+          before.waiting_at(cell) + [name]
+        } else {
+          before.waiting_at(cell)
+        }
+    }
 }
 
 pub fn Drill.new(take grid: Grid) -> Drill {
@@ -127,6 +130,7 @@ pub fn Drill.revise(edit self, corner: Position, opposite: Position) fails Refus
   claim if (old self).source_refusal(corner, opposite) is some(why) { fails why } else { succeeds }
   claim if fails { identical(self, old self) }
   claim if succeeds { @is_revision_of(old self, corner, opposite) }
+  claim Wave.advance never called
 
   source = Area.between(locate(@grid, corner), locate(@grid, opposite))
 
@@ -190,6 +194,9 @@ pub fn Drill.advance(edit self) -> Answer? {
   } else {
     identical(self, old self)
   }
+
+  // The wave reaches one cell at most, so an answer doesn't wait for the rest of the ocean.
+  claim Wave.advance.calls.size <= 1
 
   // A query stays open unless it's in the answer, and then it's closed.
   claim every cell: Cell {
