@@ -1,6 +1,6 @@
 // These tests run the real main on a simulated network and clock.
 import tasks
-import server/scenarios { close, minute, wait, write_bytes }
+import server/scenarios { close, minute, send_sigterm, wait, write_bytes }
 import ./console { Action, Script, Width }
 import ./model { Place, Seabed }
 
@@ -227,5 +227,36 @@ test "queries that wait for a first source are kept through a long pause" {
     wait(45 * minute, jumps: 5)
     expect send("a", "source 0 0 0 0\n")
       == "revision 1 2\narrival first 1 5.048\narrival second 1 10.096\n"
+  })
+}
+
+test "a command may have 256 bytes, and a row 64 KiB" {
+  with_server(() => {
+    expect send("a", "grid 1 1 1".pad_end(256) + "\r\n" + "1".pad_start(65_536) + "\r\n")
+      == "ready\n"
+    expect send("a", "status".pad_end(256) + "\r\n") == "status 0 0\n"
+  })
+}
+
+test "a console that leaves its output unread for a minute is disconnected" {
+  with_server(() => {
+    for name in ["slow", "stalled"] {
+      _ = send(name, strait + "ask {"n".repeat(64)} 1 0\n".repeat(5000))
+      _ = write_bytes(name, "source 0 0 0 0\n", 0s)  // This returns before the answers come.
+    }
+
+    wait(50s, jumps: 2)
+    expect send("slow", "").ends_with("n 1 5.048\n")
+    wait(30s, jumps: 2)
+    expect send("slow", "status\n") == "status 1 0\n"
+    expect write_bytes("stalled", "", 1s).is_closed()
+  })
+}
+
+test "at shutdown, a query that has no source gets the reason and no answer" {
+  with_server(() => {
+    _ = send("a", strait + "ask lake 5 0\n")
+    send_sigterm()
+    expect last_words("a", "") == "error the server is shutting down\n"
   })
 }

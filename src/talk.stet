@@ -17,6 +17,11 @@ const advances_per_turn = 1024
 const max_unread_input = 16 << 20
 
 const idle_drill_timeout = 1h
+
+// After SIGTERM, a drill ends itself by then. The listener stops a busy one 0.6 s before
+// `shutdown_timeout`, and may reset its connection without a reason.
+const shutdown_grace = 9s
+
 const never_woken = tasks.Notify.new()
 
 pub const options: listener.Options = listener.Options {
@@ -65,7 +70,17 @@ fn run_drill(edit connection: Connection, shape: Shape) {
   var drill = Drill(read_grid(edit connection, shape))
   send(edit connection, "ready\n")
   connection.idle_timeout = idle_drill_timeout
-  loop { take_turn(edit connection, edit drill) }
+
+  var deadline: MonotonicTime? = none
+  loop {
+    take_turn(edit connection, edit drill)
+    if deadline is none and listener.is_draining() { deadline = Clock.monotonic() + shutdown_grace }
+    is_out_of_time = deadline is some(end) and Clock.monotonic() >= end
+    if is_out_of_time or not tasks.yield_now() {
+      connection.mark_idle()
+      fail EndReason.draining
+    }
+  }
 }
 
 fn read_grid(edit connection: Connection, shape: Shape) -> Grid {
@@ -140,10 +155,6 @@ fn take_turn(edit connection: Connection, edit drill: Drill) {
 
   spread_wave(edit drill, edit output)
   send(edit connection, output)
-  if not tasks.yield_now() {
-    connection.mark_idle()
-    fail EndReason.draining
-  }
 }
 
 // Runs commands that have arrived, and waits for one only if the wave has nothing to do. So open

@@ -17,11 +17,18 @@ OCEAN = f"grid {SIDE} {SIDE} 1000\n" + "".join(" ".join(map(str, row)) + "\n" fo
 
 
 class Console:
-    def __init__(self, grid, reply="ready"):
-        self.socket = socket.create_connection(("127.0.0.1", PORT), timeout=60)
+    def __init__(self, grid, reply="ready", address="127.0.0.1", buffer_size=None):
+        self.socket = socket.socket()
+        self.socket.settimeout(60)
+        if buffer_size:  # Otherwise the system's buffers hide how much the server takes.
+            self.socket.setsockopt(socket.SOL_SOCKET, socket.SO_RCVBUF, buffer_size)
+            self.socket.setsockopt(socket.SOL_SOCKET, socket.SO_SNDBUF, buffer_size)
+        self.socket.bind((address, 0))
+        self.socket.connect(("127.0.0.1", PORT))
         self.lines = self.socket.makefile()
         self.send(grid)
-        self.expect(reply)
+        if reply:
+            self.expect(reply)
 
     def __enter__(self):
         return self
@@ -73,6 +80,15 @@ def finishes_the_ocean_after_the_console_stops_sending(_server):
         console.expect("revision 1 0", "unreachable lake 1", "")
 
 
+def takes_16_mib_of_commands_before_anything_is_read(_server):
+    names = [f"{i:064}" for i in range((16 << 20) // len(f"ask {0:064} 0 0\n"))]
+    with Console("grid 1 1 1000\n4000\n", buffer_size=32 << 10) as console:
+        console.send("source 0 0 0 0\n")
+        console.expect("revision 1 0")
+        console.send("".join(f"ask {name} 0 0\n" for name in names))
+        console.expect(*(f"arrival {name} 1 0.000" for name in names))
+
+
 def reports_a_last_line_that_was_cut_off(_server):
     with Console("grid 2 1 1000\n4000 4000\n") as console:
         console.send("source 0 0 0 0\nask whole 1 0\nask cut 1 0")
@@ -97,6 +113,36 @@ def refuses_a_drill_that_has_no_room_until_another_ends(_server):
             first.expect("revision 1 0", "arrival port 1 5.048")
     with Console(OCEAN):
         pass
+
+
+def lets_a_drill_wait_for_room(_server):
+    with Console(OCEAN):
+        waiting = Console(f"grid {SIDE} {SIDE} 1000\n", reply=None)
+        time.sleep(1)
+    with waiting:
+        waiting.send(OCEAN.partition("\n")[2])
+        waiting.expect("ready")
+
+
+def leaves_room_for_other_addresses_up_to_three_quarters(_server):
+    # Each reserves 288 MiB of the 768, so a third doesn't fit, whoever sends it.
+    with Console(OCEAN), Console(OCEAN, address="127.0.0.2"):
+        with Console(f"grid {SIDE} {SIDE} 1000\n", "error the server is full", "127.0.0.3"):
+            pass
+
+
+def gives_no_answer_for_a_calculation_that_shutdown_cuts_short(server):
+    with Console(OCEAN) as console:
+        # A turn takes one source, so these keep the wave from finishing until the server ends.
+        console.send(f"ask lake {LAST} {LAST}\n" + "source 0 0 0 0\n" * 100_000)
+        console.expect("revision 1 1")
+        server.terminate()
+        started = time.monotonic()
+        *revisions, last = console.lines.read().splitlines()
+        assert time.monotonic() - started > 8
+        assert revisions == [f"revision {i + 2} 1" for i in range(len(revisions))]
+        assert last == "error the server is shutting down", last
+    assert server.wait(30) == 0
 
 
 def answers_open_queries_before_it_shuts_down(server):
@@ -134,9 +180,13 @@ if __name__ == "__main__":
         answers_early_and_takes_a_revision_in_mid_calculation,
         answers_a_full_quota_that_is_sent_before_anything_is_read,
         finishes_the_ocean_after_the_console_stops_sending,
+        takes_16_mib_of_commands_before_anything_is_read,
         reports_a_last_line_that_was_cut_off,
         serves_a_small_drill_beside_a_large_one,
         refuses_a_drill_that_has_no_room_until_another_ends,
+        lets_a_drill_wait_for_room,
+        leaves_room_for_other_addresses_up_to_three_quarters,
         answers_open_queries_before_it_shuts_down,
     ])
+    run("1G", [gives_no_answer_for_a_calculation_that_shutdown_cuts_short])
     run("256M", [refuses_a_grid_that_could_never_fit])
