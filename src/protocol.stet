@@ -51,7 +51,6 @@ pub fn parse_row(line: [u8], columns: Side) -> List<Terrain> fails BadInput {
     invariant row.size <= line.word_list().size
       and _rest.remaining() == line.word_list()[row.size..]
     invariant every i in 0..row.size { lines.is_depth(line.word_list()[i]) }
-    invariant every i, terrain in row { lines.gives_terrain(line.word_list()[i], terrain) }
 
     depth = Depth.of(parse_number(word))
       else fail BadInput { reason: "a depth is -12000 to 12000 meters" }

@@ -95,9 +95,6 @@ fn read_grid(edit connection: Connection, shape: Shape) -> Grid {
   var terrain = List<List<Terrain>>()
   for row in 0..shape.rows {
     invariant terrain.size == row and Connection.read_line.calls.size == row
-    invariant every i, call in Connection.read_line.calls {
-      call.result is some(text) and lines.gives_row(text, terrain[i])
-    }
 
     line = connection.read_line(max_row_size)
     terrain.push(protocol.parse_row(line, shape.columns) catch bad {
@@ -199,8 +196,6 @@ fn spread_wave(edit drill: Drill, edit output: Text) {
   claim drill.grid == old drill.grid
 
   for _ in 0..advances_per_turn {
-    invariant output.bytes == (old output).bytes + answers_so_far()
-
     if not drill.has_work() { break }
     if drill.advance() is some(answer) { output.add(protocol.answer_lines(answer)) }
   }

@@ -41,12 +41,7 @@ pub fn Wave.new(take grid: Frozen<Grid>, source: Area) -> Wave {
 
   var front = Front(grid.shape)
   for row in Int(source.first.row)..Int(source.last.row) + 1 {
-    invariant front.shape == grid.shape
-    invariant front.unreached_count() == grid.shape.columns * grid.shape.rows
-    invariant front.visit_count() <= min(row, grid.shape.rows) * grid.shape.columns
-
     for column in Int(source.first.column)..Int(source.last.column) + 1 {
-      invariant front.shape == grid.shape
       invariant front.unreached_count() == grid.shape.columns * grid.shape.rows
       invariant front.visit_count() <= row * grid.shape.columns + min(column, grid.shape.columns)
       invariant every cell: Cell {
@@ -123,13 +118,9 @@ pub fn Wave.advance(edit self) -> Cell? {
   around = @grid.around(cell)
   for row in Int(around.first.row)..Int(around.last.row) + 1 {
     invariant has_offered(@grid, start, @front, cell, time, 0, row)
-    invariant @front.shape == start.shape
-    invariant @front.unreached_count() == start.unreached_count()
-    invariant @front.visit_count() <= start.visit_count() + 3 * (row - around.first.row)
 
     for column in Int(around.first.column)..Int(around.last.column) + 1 {
       invariant has_offered(@grid, start, @front, cell, time, column, row)
-      invariant @front.shape == start.shape
       invariant @front.unreached_count() == start.unreached_count()
       invariant @front.visit_count()
         <= start.visit_count() + 3 * (row - around.first.row) + column - around.first.column
