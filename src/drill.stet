@@ -17,7 +17,8 @@ pub table Refusal | word: Str {
   too_many        | "too-many"
 }
 
-pub type Drill {
+// It can't be copied, since going back to a copy would lose queries or answer them twice.
+pub unique type Drill {
   pub readonly grid: Frozen<Grid>,
   wave: Wave? = none,  // There's none until the first source, which is revision 1.
   pub readonly revision: Size = 0,

@@ -67,6 +67,12 @@ fn run_drill(edit connection: Connection, shape: Shape) {
   claim before read_grid(_, read_shape) { read_shape == shape and read_grid never called }
   claim before take_turn(_, drill) { last read_grid returned grid and drill.grid == grid }
 
+  // There's one drill, and only a turn changes it.
+  claim Drill.new.calls.size <= 1
+  claim never uses Drill.advance except [take_turn]
+  claim never uses Drill.ask except [take_turn]
+  claim never uses Drill.revise except [take_turn]
+
   var drill = Drill(read_grid(edit connection, shape))
   send(edit connection, "ready\n")
   connection.idle_timeout = idle_drill_timeout
