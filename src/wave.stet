@@ -112,9 +112,11 @@ pub fn Wave.advance(edit self) -> Cell? {
     crosses_front(@grid, @source, earlier, route.cells, cell)
   }
 
-  spec start = @front
+  // This is why adding a step to the time can't overflow.
   prove time
     <= (@grid.shape.columns * @grid.shape.rows - earlier.unreached_count()) * max_step_micros
+
+  spec start = @front
   around = @grid.around(cell)
   for row in Int(around.first.row)..Int(around.last.row) + 1 {
     invariant has_offered(@grid, start, @front, cell, time, 0, row)
