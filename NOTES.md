@@ -18,13 +18,17 @@
 4. An arrival time is that of the quickest way through the water, and deeper water is faster.
 5. Every accepted query is answered once. A revised source loses none and repeats none.
 6. A query is answered as soon as the wave reaches it, without waiting for the rest of the ocean.
+7. A query on land is refused, and is never reported as unreachable.
+8. A calculation ends, so once there's a source that isn't revised, every open query gets its answer.
+9. An answer is worked out from the grid and the commands just as the console sent them.
 
 ## Other rules that a user would notice
 - A connection has one grid. Another grid needs another connection.
 - A name is only a label. Queries may share one, and each gets its own answer.
 - Every accepted `source` is a new revision, even if it repeats the last one.
 - The wave pauses while no query is open, and a later query resumes it.
-- Times are rounded down, each step's to the microsecond and an answer's to the millisecond.
+- Times are rounded down: a meter's to the nanosecond, each step's to the microsecond and an answer's
+  to the millisecond.
 - A last line with no line ending isn't run. It gets `error unfinished line`.
 - A grid has ten minutes to arrive. It waits up to 5 s for memory, and then gets
   `error the server is full`.

@@ -75,24 +75,48 @@ open water can be up to 8.3% later than a straight line's. The grid is flat, and
 ## What's proved, and what's tested
 
 These are proved for every grid, and for any order of sources, queries and calculation. src/routes.stet
-defines a route and its time.
+defines a route and its time, and src/lines.stet defines what each line means.
 
-- The wave never crosses land, nor passes between two corners of it. No route gets through a straight
-  or diagonal wall that's one cell thick.
-- An arrival time is exactly that of the quickest route, and deeper water is never slower.
+The wave:
+
+- It never crosses land, nor passes between two corners of it. No route gets through a straight or
+  diagonal wall that's one cell thick.
+- A depth of 0 or less is land. In water, a meter takes 1 / √(9.81 × depth) seconds, rounded down to
+  the nanosecond, so deeper water is never slower.
+- An arrival time is exactly that of the quickest route.
 - A location is called unreachable only if no route leads there, however little has been calculated.
+- A calculation ends with every query answered, unless it gets a new source. It takes at most ten
+  steps for each cell and one for each query.
+
+Queries and sources:
+
 - Every answer names the latest revision, and is right for that revision's source.
 - A query stays open until it's answered, and is then closed. A revision loses none and repeats none.
-- No query stays open at a cell that the wave has reached.
-- A source that's on the grid and has some water is accepted, and so is a query on water while
-  there's room. A refusal changes nothing.
+- A query is answered in the step that reaches its cell, and a step reaches one cell at most.
+- A query on land is refused, so it's never called unreachable. A query or a source is refused just
+  when one of the protocol's three reasons applies, and the reply names it. A refusal changes nothing.
 
-The proofs are about the drill's own values. These are only tested:
+The lines:
 
-- Reading the grid and commands, and writing and sending each answer as a line.
-- That the speed is √(9.81 × depth), and that the calculation ends, so every query gets its answer.
-  Small random drills are compared with a separate model.
-- That commands and other consoles are served in mid-calculation, the limits, and shutting down.
-  test/full_size.py runs the largest grid and 100,000 queries through the built server.
+- A `grid` line, a row or a command parses just when it has the form and the values that are allowed
+  above. The drill runs on the size, width and depths that were read, and on the commands as written.
+- A reply says what its command did. An answer has one line for each of its queries, with the time
+  rounded down to the millisecond.
+- The server works in turns, of some commands and then some steps. Each turn hands all of its replies
+  and answers to the connection, once and in order. It takes a step if there's one to take.
 
-Indexes and arithmetic are checked at run time. A failed check would end just that connection.
+No index or arithmetic in this project's code can fail. That leaves out two things, which are checked
+at run time and would end just that connection: the count of revisions, and that the memory limit is
+a valid size.
+
+The proofs stop at the calls that read a line from the connection and write bytes to it. They rely
+on Stet's library for those, for words and numbers, and for which characters are printable. They
+don't show that the connection stays open, or that turns keep coming. So these are only tested:
+
+- That a console gets its answers. Small random drills are sent through the whole server on a
+  simulated network, and what comes back is compared with a separate model.
+- That a turn doesn't wait for input while the wave has work, and that commands and other consoles
+  are served in mid-calculation.
+- The `ready` and `error` lines, that the quota of open queries is 100,000, the limits on a line's
+  length, on silence and on memory, and shutting down. test/full_size.py runs the largest grid and a
+  full quota through the built server.
