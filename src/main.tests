@@ -171,6 +171,20 @@ test "a bad command ends the connection, after the replies to earlier ones" {
   })
 }
 
+// The simulated network holds 64 KiB that a console hasn't read, which is 809 of these answers.
+fn long_query() -> Text { "ask {"n".repeat(64)} 0 0\n" }
+fn long_answer() -> Text { "arrival {"n".repeat(64)} 1 0.000\n" }
+
+test "a console that's still sending gets the error, when its answers have filled the network" {
+  with_server(() => {
+    _ = send("a", strait + "source 0 0 0 0\nask first 0 0\n")
+    input = long_query().repeat(809) + "ask a 1 x\n" + long_query().repeat(5000)
+    started = Clock.monotonic()
+    expect last_words("a", input) == long_answer().repeat(809) + "error expected a whole number\n"
+    expect Clock.monotonic() - started < 1s
+  })
+}
+
 test "consoles that drill at once each get their own revisions and answers" {
   with_server(() => {
     replies = simulate(only: [], () => tasks.map_index(3, i => {
