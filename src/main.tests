@@ -175,12 +175,15 @@ test "a bad command ends the connection, after the replies to earlier ones" {
 fn long_query() -> Text { "ask {"n".repeat(64)} 0 0\n" }
 fn long_answer() -> Text { "arrival {"n".repeat(64)} 1 0.000\n" }
 
-test "a console that's still sending gets the error, when its answers have filled the network" {
+test "a console that's still sending gets its answers and the error, however full the network is" {
+  count = each(0, 808, 809, 810, 2000)
+  (line, reason) =
+    each(("ask a 1 x\n", "expected a whole number"), (" ".repeat(257) + "\n", "line too long"))
   with_server(() => {
     _ = send("a", strait + "source 0 0 0 0\nask first 0 0\n")
-    input = long_query().repeat(809) + "ask a 1 x\n" + long_query().repeat(5000)
+    input = long_query().repeat(count) + line + long_query().repeat(5000)
     started = Clock.monotonic()
-    expect last_words("a", input) == long_answer().repeat(809) + "error expected a whole number\n"
+    expect last_words("a", input) == long_answer().repeat(count) + "error {reason}\n"
     expect Clock.monotonic() - started < 1s
   })
 }

@@ -33,6 +33,11 @@ pub const options: listener.Options = listener.Options {
 }
 
 pub fn handle_connection(edit connection: Connection) fails EndReason {
+  // A write that doesn't read while it waits can deadlock with a console that's still sending. That
+  // includes `send_goodbye`'s, so a bad line isn't left to it.
+  claim never uses Connection.send except [send]
+  claim not fails :too_long
+
   serve_console(edit connection) catch e {
     match e {
       BadInput(bad) => connection.send(error_line(bad.reason))
