@@ -36,17 +36,19 @@ pub fn handle_connection(edit connection: Connection) fails EndReason {
   // A write that doesn't read while it waits can deadlock with a console that's still sending. That
   // includes `send_goodbye`'s, so a bad line isn't left to it.
   claim never uses Connection.send except [send]
-  claim not fails :too_long
+  claim never fails :too_long
 
   serve_console(edit connection) catch e {
-    match e {
-      BadInput(bad) => connection.send(error_line(bad.reason))
+    message: Text = match e {
+      BadInput(bad) => bad.reason
+      EndReason(:too_long) => "line too long"
 
       // The line may have been cut off in the middle of a number, so it isn't run.
-      EndReason(:closed) if connection.buffered_size() > 0 =>
-        connection.send(error_line("unfinished line"))
+      EndReason(:closed) if connection.buffered_size() > 0 => "unfinished line"
       EndReason(reason) => fail reason
     }
+
+    send(edit connection, error_line(message))
   }
 }
 
@@ -227,8 +229,7 @@ pub fn send_goodbye(socket: net.Conn, reason: EndReason) {
     :full => "the server is full"
     :draining => "the server is shutting down"
     :idle => "timed out"
-    :too_long => "line too long"
-    :stopped(_) | :closed | :aborted => return
+    :too_long | :stopped(_) | :closed | :aborted => return
   }
 
   _ = Net.write(socket, error_line(message))
