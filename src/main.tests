@@ -161,6 +161,7 @@ test "a bad command ends the connection, after the replies to earlier ones" {
     ("ask a 1 x", "expected a whole number"),
     ("ask {"n".repeat(65)} 0 0", bad_name),
     ("ask a\x1bb 0 0", bad_name),
+    ("ask Pier\u{a0}39 0 0", bad_name),  // This has a no-break space.
     (" ".repeat(257), "line too long"),
   ]
   with_server(() => {
