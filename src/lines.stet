@@ -49,7 +49,7 @@ spec fn is_coordinate(word: [u8]) -> Bool { is_number_in(word, -(1 << 63), (1 <<
 pub spec fn is_name(word: [u8]) -> Bool {
   word.size <= 64
     and word.utf8() is some(text)
-    and every char in text.chars { not char.is_unsafe_to_print() }
+    and every char in text.chars { not char.is_unsafe_to_print() and not char.is_space() }
 }
 
 pub spec fn is_command_line(line: [u8]) -> Bool {

@@ -1,3 +1,4 @@
+import unicode
 import ./charts { chart }
 
 test "times are rounded down to the millisecond" {
@@ -11,6 +12,18 @@ test "a name may have 64 bytes, and has to be UTF-8" {
   name = "é".repeat(32)
   expect parse_command("ask {name} 1 2") == :ask(name, Position { column: 1, row: 2 })
   expect parse_command(concat(["ask ", [u8(255)], " 1 2"])) fails BadInput { .. }
+}
+
+test "whatever is in its name, an answer has four words" {
+  var drill = Drill(chart(["~"]))
+  _ = reply_to(parse_command("source 0 0 0 0"), edit drill)
+  _ = reply_to(parse_command("ask first 0 0"), edit drill)
+  _ = drill.advance()
+  for code in 0..0xd800 {  // Every space and control character is in this range.
+    name = "a{Char.of(u32(code)) else panic("not a character")}b"
+    command = parse_command("ask {name} 0 0") catch _ { continue }
+    expect unicode.words(reply_to(command, edit drill)) == ["arrival", name, "1", "0.000"]
+  }
 }
 
 test "any bytes are read or rejected, without a panic" (bytes: [u8]) {
