@@ -68,7 +68,7 @@ open water can be up to 8.3% later than a straight line's. The grid is flat, and
 | Grid | 4,096 cells a side, and 4,194,304 in all. That takes 0.5 to 4 s to calculate in full |
 | Cell and depth | 1 to 100,000 m wide, and -12,000 to 12,000 m deep |
 | Open queries | 100,000 |
-| Name, command and row | 64 bytes of printable UTF-8 with no spaces, 256 bytes and 64 KiB |
+| Name, command and row | 64 bytes of printable UTF-8 with no spaces (not even a no-break one), 256 bytes and 64 KiB |
 | Silence | An hour with nothing to calculate, or a minute before `ready` or within a line |
 | Memory | A drill reserves 32 MiB and 64 bytes a cell. All drills get three quarters of `STET_MEMORY` (by default, the machine's), and one address gets half |
 

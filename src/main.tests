@@ -153,7 +153,7 @@ test "a refusal changes nothing, and the drill goes on" {
 
 test "a bad command ends the connection, after the replies to earlier ones" {
   usage = "expected source COLUMN ROW COLUMN ROW, ask NAME COLUMN ROW or status"
-  bad_name = "a name is at most 64 bytes of printable text"
+  bad_name = "a name is at most 64 bytes of printable text, with no spaces"
   cases = [
     ("", usage),
     ("grid 1 1 1", usage),

@@ -80,13 +80,17 @@ pub fn parse_command(line: [u8]) -> Command fails BadInput {
   }
 }
 
-// A name is sent back in its answer, where a control character could make it pass for another line.
+// A name is sent back in its answer. There a control character could make it pass for another line,
+// and a no-break space could make part of it pass for the revision.
 fn parse_name(word: Str) -> Text fails BadInput {
   claim succeeds == lines.is_name(word.bytes)
   claim if succeeds { result == word }
 
-  if word.size > max_name_size or word.chars.any(char => char.is_unsafe_to_print()) {
-    fail BadInput { reason: "a name is at most {max_name_size} bytes of printable text" }
+  if word.size > max_name_size
+      or word.chars.any(char => char.is_unsafe_to_print() or char.is_space()) {
+    fail BadInput {
+      reason: "a name is at most {max_name_size} bytes of printable text, with no spaces",
+    }
   }
 
   word
