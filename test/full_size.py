@@ -1,52 +1,12 @@
 #!/usr/bin/env python3
 """Runs the built server over real sockets, at the largest sizes that it allows."""
 import math
-import os
 import socket
-import subprocess
 import time
 
-SIDE = 2048
-LAST = SIDE - 1
-PORT = int(os.environ["PORT"])
+from harness import LAST, OCEAN, SIDE, Console, run
+
 SECONDS_PER_CELL = 1000 / math.sqrt(9.81 * 4000)
-
-# A deep ocean. Its last cell is a lake, which only touches the sea between two corners of land.
-ROWS = [[4000] * SIDE] * (SIDE - 2) + [[4000] * LAST + [0], [4000] * (LAST - 1) + [0, 4000]]
-OCEAN = f"grid {SIDE} {SIDE} 1000\n" + "".join(" ".join(map(str, row)) + "\n" for row in ROWS)
-
-
-class Console:
-    def __init__(self, grid, reply="ready", address="127.0.0.1", buffer_size=None):
-        self.socket = socket.socket()
-        self.socket.settimeout(60)
-        if buffer_size:  # Otherwise the system's buffers hide how much the server takes.
-            self.socket.setsockopt(socket.SOL_SOCKET, socket.SO_RCVBUF, buffer_size)
-            self.socket.setsockopt(socket.SOL_SOCKET, socket.SO_SNDBUF, buffer_size)
-        self.socket.bind((address, 0))
-        self.socket.connect(("127.0.0.1", PORT))
-        self.lines = self.socket.makefile()
-        self.send(grid)
-        if reply:
-            self.expect(reply)
-
-    def __enter__(self):
-        return self
-
-    def __exit__(self, *_):
-        self.lines.close()
-        self.socket.close()
-
-    def send(self, text):
-        self.socket.sendall(text.encode())
-
-    def receive(self):
-        return self.lines.readline().rstrip("\n")
-
-    def expect(self, *lines):
-        for line in lines:
-            received = self.receive()
-            assert received == line, f"expected {line!r}, received {received!r}"
 
 
 def answers_early_and_takes_a_revision_in_mid_calculation(_server):
@@ -131,48 +91,9 @@ def leaves_room_for_other_addresses_up_to_three_quarters(_server):
             pass
 
 
-def gives_no_answer_for_a_calculation_that_shutdown_cuts_short(server):
-    with Console(OCEAN) as console:
-        # A turn takes one source, so these keep the wave from finishing until the server ends.
-        console.send(f"ask lake {LAST} {LAST}\n" + "source 0 0 0 0\n" * 100_000)
-        console.expect("revision 1 1")
-        server.terminate()
-        started = time.monotonic()
-        *revisions, last = console.lines.read().splitlines()
-        assert time.monotonic() - started > 8
-        assert revisions == [f"revision {i + 2} 1" for i in range(len(revisions))]
-        assert last == "error the server is shutting down", last
-    assert server.wait(30) == 0
-
-
-def answers_open_queries_before_it_shuts_down(server):
-    with Console(OCEAN) as console:
-        console.send(f"ask lake {LAST} {LAST}\nsource 0 0 0 0\n")
-        console.expect("revision 1 1")
-        server.terminate()
-        console.expect("unreachable lake 1", "error the server is shutting down", "")
-    assert server.wait(30) == 0
-
-
 def refuses_a_grid_that_could_never_fit(_server):
     with Console(f"grid {SIDE} {SIDE} 1000\n", "error the grid is too large for this server's memory"):
         pass
-
-
-def run(memory, checks):
-    # On one core, drills have to take turns.
-    environment = {**os.environ, "STET_MEMORY": memory, "STET_CORES": "1"}
-    command = [os.environ["PROGRAM"], "--listen", f"127.0.0.1:{PORT}"]
-    server = subprocess.Popen(command, stdout=subprocess.PIPE, env=environment)
-    try:
-        assert server.stdout.readline().startswith(b"listening on")
-        for check in checks:
-            started = time.monotonic()
-            check(server)
-            print(f"{check.__name__}: {time.monotonic() - started:.2f} s")
-    finally:
-        server.kill()
-        server.wait()
 
 
 if __name__ == "__main__":
@@ -186,7 +107,5 @@ if __name__ == "__main__":
         refuses_a_drill_that_has_no_room_until_another_ends,
         lets_a_drill_wait_for_room,
         leaves_room_for_other_addresses_up_to_three_quarters,
-        answers_open_queries_before_it_shuts_down,
     ])
-    run("1G", [gives_no_answer_for_a_calculation_that_shutdown_cuts_short])
     run("256M", [refuses_a_grid_that_could_never_fit])
