@@ -28,6 +28,17 @@ def answers_open_queries_before_it_shuts_down(server):
     assert server.wait(30) == 0
 
 
+def tells_a_console_whose_grid_was_still_arriving(server):
+    with Console(OCEAN[:-1], reply=None) as console:
+        time.sleep(1)
+        server.terminate()
+        time.sleep(2)
+        console.send(f"\nask lake {LAST} {LAST}\n" + f"source 0 0 {LAST} {LAST - 1}\n" * 2500)
+        assert console.lines.read().endswith("\nerror the server is shutting down\n")
+    assert server.wait(30) == 0
+
+
 if __name__ == "__main__":
     run("1G", [answers_open_queries_before_it_shuts_down])
     run("1G", [gives_no_answer_for_a_calculation_that_shutdown_cuts_short])
+    run("1G", [tells_a_console_whose_grid_was_still_arriving])
