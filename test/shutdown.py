@@ -28,17 +28,39 @@ def answers_open_queries_before_it_shuts_down(server):
     assert server.wait(30) == 0
 
 
-def tells_a_console_whose_grid_was_still_arriving(server):
-    with Console(OCEAN[:-1], reply=None) as console:
-        time.sleep(1)
-        server.terminate()
-        time.sleep(2)
-        console.send(f"\nask lake {LAST} {LAST}\n" + f"source 0 0 {LAST} {LAST - 1}\n" * 2500)
-        assert console.lines.read().endswith("\nerror the server is shutting down\n")
+def tells_every_console_on_a_crowded_core_whatever_it_was_doing(server):
+    # These are the longest turns that there are, and they outlast the server.
+    work = f"ask lake {LAST} {LAST}\n" + f"source 0 0 {LAST} {LAST - 1}\n" * 2500
+
+    # What a console sends before SIGTERM, and what it sends two seconds after.
+    scripts = [
+        ("grid 1 1 1000\n4000\nask port 0 0\n", ""),
+        ("grid 1 1 1000\n4000\nask po", ""),
+        ("grid 1 2 1000\n4000\n", ""),
+        (OCEAN[:-1], "\n" + work),
+        (OCEAN + work[:3], work[3:]),
+    ]
+    consoles = [Console(before, reply=None) for before, _ in scripts]
+    crowd = [Console(OCEAN) for _ in range(10)]
+    for console in crowd:
+        console.send(work)
+    for console in crowd:
+        console.expect("revision 1 1")
+
+    server.terminate()
+    time.sleep(2)
+    for console, (_, after) in zip(consoles, scripts):
+        if after:
+            console.send(after)
+    for console in crowd + consoles:
+        with console:
+            *replies, last = console.lines.read().splitlines()
+            assert all(reply.startswith(("ready", "revision")) for reply in replies), replies
+            assert last == "error the server is shutting down", last
     assert server.wait(30) == 0
 
 
 if __name__ == "__main__":
     run("1G", [answers_open_queries_before_it_shuts_down])
     run("1G", [gives_no_answer_for_a_calculation_that_shutdown_cuts_short])
-    run("1G", [tells_a_console_whose_grid_was_still_arriving])
+    run("8G", [tells_every_console_on_a_crowded_core_whatever_it_was_doing])
