@@ -1,5 +1,6 @@
 // Handles one console's connection.
 import net
+import runtime
 import tasks
 import server/listener { Connection, EndReason }
 import ./admission
@@ -84,16 +85,15 @@ fn run_drill(edit connection: Connection, shape: Shape) {
   send(edit connection, "ready\n")
   connection.idle_timeout = idle_drill_timeout
 
-  var deadline: MonotonicTime? = none
-  loop {
-    take_turn(edit connection, edit drill)
-    if deadline is none and listener.is_draining() { deadline = Clock.monotonic() + shutdown_grace }
-    is_out_of_time = deadline is some(end) and Clock.monotonic() >= end
-    if is_out_of_time or not tasks.yield_now() {
-      connection.mark_idle()
-      fail EndReason.draining
-    }
-  }
+  // The time is checked after the other drills have run, so that none starts a turn past it.
+  while tasks.yield_now() and not is_out_of_time() { take_turn(edit connection, edit drill) }
+
+  connection.mark_idle()
+  fail EndReason.draining
+}
+
+fn is_out_of_time() -> Bool {
+  runtime.read(:since_sigterm_ms) is some(ms) and Duration.from_ms(ms) >= shutdown_grace
 }
 
 fn read_grid(edit connection: Connection, shape: Shape) -> Grid {
