@@ -46,7 +46,7 @@ class Console:
             assert received == line, f"expected {line!r}, received {received!r}"
 
 
-def run(memory, checks):
+def run(memory, checks, *arguments):
     # On one core, drills have to take turns.
     environment = {**os.environ, "STET_MEMORY": memory, "STET_CORES": "1"}
     command = [os.environ["PROGRAM"], "--listen", f"127.0.0.1:{PORT}"]
@@ -55,7 +55,7 @@ def run(memory, checks):
         assert server.stdout.readline().startswith(b"listening on")
         for check in checks:
             started = time.monotonic()
-            check(server)
+            check(server, *arguments)
             print(f"{check.__name__}: {time.monotonic() - started:.2f} s")
     finally:
         server.kill()

@@ -1,8 +1,11 @@
 #!/usr/bin/env python3
 """Checks that a drill gets its share of the built server, whatever the other consoles do."""
+import contextlib
 import os
+import socket
+from concurrent.futures import ThreadPoolExecutor
 
-from harness import LAST, OCEAN, Console, run
+from harness import LAST, OCEAN, SIDE, Console, run
 
 
 def cpu_seconds(server):
@@ -20,13 +23,49 @@ def time_to_calculate_the_ocean(server, console):
     return cpu_seconds(server) - started
 
 
-def gives_a_drill_half_of_the_core_beside_one_that_keeps_revising(server):
-    with Console(OCEAN) as console, Console(OCEAN) as neighbor:
-        alone = time_to_calculate_the_ocean(server, console)
-        neighbor.send(f"source 0 0 {LAST} {LAST}\n" * 2500)
-        shared = time_to_calculate_the_ocean(server, console)
-        assert shared < 4 * alone, f"{shared:.2f} s, and {alone:.2f} s alone"
+@contextlib.contextmanager
+def flooding(grid, commands):
+    """Keeps another console sending the commands, as fast as the server takes them."""
+    def send():
+        with contextlib.suppress(OSError):
+            while True:
+                neighbor.send(commands * 100)
 
+    def read():
+        with contextlib.suppress(OSError):
+            while neighbor.socket.recv(1 << 20):
+                pass
+
+    with Console(grid) as neighbor, ThreadPoolExecutor() as threads:
+        jobs = [threads.submit(send), threads.submit(read)]
+        try:
+            yield
+            assert not any(job.done() for job in jobs), "the neighbor was disconnected"
+        finally:
+            neighbor.socket.shutdown(socket.SHUT_RDWR)
+
+
+def gives_a_drill_its_share_of_the_core(server, grid, commands):
+    with Console(OCEAN) as console:
+        alone = time_to_calculate_the_ocean(server, console)
+        with flooding(grid, commands):
+            shared = time_to_calculate_the_ocean(server, console)
+
+    # An even share takes twice as long. The rest allows for the caches that the two share.
+    assert shared < 4 * alone, f"{shared:.2f} s beside {commands[:40]!r}, and {alone:.2f} s alone"
+
+
+LAND = f"grid {SIDE} {SIDE} 1000\n" + ("0 " * SIDE + "\n") * SIDE
+
+# Each kind of command, at its most costly.
+FLOODS = [
+    (OCEAN, f"source 0 0 {LAST} {LAST}\n"),
+    (LAND, f"source 0 0 {LAST} {LAST}\n"),
+    (OCEAN, f"source 0 0 0 0\nask lake {LAST} {LAST}\n"),
+    (OCEAN, "source 0 0 0 0\n" + f"ask {0:064} 0 0\n" * 1000),
+    (OCEAN, "status\n" * 100),
+]
 
 if __name__ == "__main__":
-    run("2G", [gives_a_drill_half_of_the_core_beside_one_that_keeps_revising])
+    for grid, commands in FLOODS:
+        run("2G", [gives_a_drill_its_share_of_the_core], grid, commands)
