@@ -9,8 +9,8 @@ import ./grid { Grid, Shape, Terrain }
 import ./lines
 import ./protocol { BadInput, error_line, max_command_size, max_row_size }
 
-// A turn takes well under a millisecond, so answers leave promptly and a revision isn't kept
-// waiting.
+// Most turns take well under a millisecond, so answers leave promptly and a revision isn't kept
+// waiting. One with a source on a large grid takes tens.
 const commands_per_turn = 256
 const advances_per_turn = 1024
 
@@ -86,10 +86,24 @@ fn run_drill(edit connection: Connection, shape: Shape) {
   connection.idle_timeout = idle_drill_timeout
 
   // The time is checked after the other drills have run, so that none starts a turn past it.
-  while tasks.yield_now() and not is_out_of_time() { take_turn(edit connection, edit drill) }
+  while tasks.yield_now() and not is_out_of_time() {
+    started = cpu_time()
+    take_turn(edit connection, edit drill)
+    give_way(cpu_time() - started)
+  }
 
   connection.mark_idle()
   fail EndReason.draining
+}
+
+// It stands still on a runtime that doesn't measure it.
+fn cpu_time() -> Duration { 1us * (runtime.read(:cpu_micros) else 0) }
+
+// A yield gives each of the core's other drills a millisecond, however long this one has run. So
+// after a long turn, they get one for each that it took.
+fn give_way(turn: Duration) {
+  // A sleep of 0s would return before a drill that has just yielded gets to run.
+  for _ in 0..turn.ms() { _ = tasks.sleep(1us) }
 }
 
 fn is_out_of_time() -> Bool {
