@@ -70,7 +70,7 @@ open water can be up to 8.3% later than a straight line's. The grid is flat, and
 | Open queries | 100,000 |
 | Name, command and row | 64 bytes of printable UTF-8 with no spaces (not even a no-break one), 256 bytes and 64 KiB |
 | Silence | An hour with nothing to calculate, or a minute before `ready` or within a line |
-| Memory | A drill reserves 32 MiB and 64 bytes a cell. All drills get three quarters of `STET_MEMORY` (by default, the machine's), and one address gets half |
+| Memory | A drill reserves 64 MiB and 64 bytes a cell. All drills get three quarters of `STET_MEMORY` (by default, the machine's), and one address gets half |
 
 ## What's proved, and what's tested
 

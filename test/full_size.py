@@ -85,7 +85,7 @@ def lets_a_drill_wait_for_room(_server):
 
 
 def leaves_room_for_other_addresses_up_to_three_quarters(_server):
-    # Each reserves 288 MiB of the 768, so a third doesn't fit, whoever sends it.
+    # Each reserves 320 MiB of the 768, so a third doesn't fit, whoever sends it.
     with Console(OCEAN), Console(OCEAN, address="127.0.0.2"):
         with Console(f"grid {SIDE} {SIDE} 1000\n", "error the server is full", "127.0.0.3"):
             pass
