@@ -96,6 +96,14 @@ def refuses_a_grid_that_could_never_fit(_server):
         pass
 
 
+def gives_the_reason_to_a_console_that_is_slowly_sending_its_grid(_server):
+    with Console("grid 1 4096 1000\nx\n", reply=None) as console:
+        for _ in range(60):
+            time.sleep(0.25)
+            console.send("4000\n")
+        console.expect("error row 0: expected a whole number", "")
+
+
 if __name__ == "__main__":
     run("1G", [
         answers_early_and_takes_a_revision_in_mid_calculation,
@@ -108,4 +116,7 @@ if __name__ == "__main__":
         lets_a_drill_wait_for_room,
         leaves_room_for_other_addresses_up_to_three_quarters,
     ])
-    run("256M", [refuses_a_grid_that_could_never_fit])
+    run("256M", [
+        refuses_a_grid_that_could_never_fit,
+        gives_the_reason_to_a_console_that_is_slowly_sending_its_grid,
+    ])
