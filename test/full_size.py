@@ -97,11 +97,23 @@ def refuses_a_grid_that_could_never_fit(_server):
 
 
 def gives_the_reason_to_a_console_that_is_slowly_sending_its_grid(_server):
-    with Console("grid 1 4096 1000\nx\n", reply=None) as console:
-        for _ in range(60):
-            time.sleep(0.25)
+    small = "grid 1 4096 1000\n"
+    cases = [
+        (small + "x\n", "127.0.0.2", "row 0: expected a whole number"),
+        (small + " " * 70_000, "127.0.0.3", "line too long"),
+        (f"grid {SIDE} {SIDE} 1000\n", "127.0.0.1", "the grid is too large for this server's memory"),
+        (small, "127.0.0.1", "the server is full"),
+    ]
+    with Console("grid 1 1 1000\n4000\n"):  # This leaves its address no room for another.
+        consoles = [Console(start, None, address) for start, address, _ in cases]
+        for _ in range(4):
+            time.sleep(4)
+            for console in consoles:
+                console.send("4000\n")
+    for console, (_, _, reason) in zip(consoles, cases):
+        with console:
             console.send("4000\n")
-        console.expect("error row 0: expected a whole number", "")
+            console.expect(f"error {reason}", "")
 
 
 if __name__ == "__main__":
