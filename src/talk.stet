@@ -29,6 +29,9 @@ pub const options: listener.Options = listener.Options {
   files_per_connection: 0,
   read_timeout: 60s,
   request_read_timeout: 10m,  // A grid that trickles in can't keep its room in memory forever.
+  // After an error, the listener drops input for up to four times this long. So a console that's
+  // sending a grid has its ten minutes to finish, and can then read the reason.
+  close_wait: 150s,
   shutdown_timeout: 10s,
   limits: tasks.Limits { cpu: :per_slice(10s), memory: 512 << 20 },
 }
