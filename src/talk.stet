@@ -84,6 +84,9 @@ fn run_drill(edit connection: Connection, shape: Shape) {
   claim never uses Drill.ask except [take_turn]
   claim never uses Drill.revise except [take_turn]
 
+  // Every line is read as a row or as a command, so none is read and then dropped.
+  claim never uses Connection.read_line except [read_grid, run_commands]
+
   var drill = Drill(read_grid(edit connection, shape))
   send(edit connection, "ready\n")
   connection.idle_timeout = idle_drill_timeout
