@@ -9,7 +9,15 @@
 - **Does a revised source reopen answered queries?** No, the spec moves only the open ones. A console
   that wants a new estimate asks again.
 - **Who may connect?** The spec has no sign-in, so anyone who can reach the port. A connection sees
-  only its own drill.
+  only its own drill. But a stranger with two addresses can keep every console out: a grid of one
+  cell holds 64 MiB for an hour, so 23 of them fill a server of 2 GiB. The alternative is a token.
+- **Should a grid wrap around?** It doesn't. On a grid of the whole globe, a shore just across the
+  seam from the source gets a late time, or even `unreachable`. The alternative is a flag on `grid`.
+- **Is an estimate that's up to 8.3% late good enough?** That's what eight directions give in open
+  water, and it's 49 minutes in a crossing of ten hours. More directions would narrow it, and
+  slow the calculation.
+- **Should a bad name end the drill?** It does, as any line that can't be read does, and the open
+  queries are lost. The alternative is to refuse just that query.
 
 ## Rules that must always hold
 1. The wave never crosses land, not even between two land cells that touch at a corner.
@@ -35,4 +43,7 @@
 - A console may send 16 MiB before it reads, and is disconnected if it leaves output unread for a
   minute.
 - At SIGTERM, open queries get about 9 s to be answered, and the console is then sent
-  `error the server is shutting down`.
+  `error the server is shutting down`. One that has stopped reading may miss that line.
+- A console whose grid or command is rejected has up to ten minutes to finish sending, and can then
+  read the reason.
+- Busy drills on one core get about equal shares of it, whatever commands they send.

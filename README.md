@@ -70,7 +70,7 @@ open water can be up to 8.3% later than a straight line's. The grid is flat, and
 | Open queries | 100,000 |
 | Name, command and row | 64 bytes of printable UTF-8 with no spaces (not even a no-break one), 256 bytes and 64 KiB |
 | Silence | An hour with nothing to calculate, or a minute before `ready` or within a line |
-| Memory | A drill reserves 64 MiB and 64 bytes a cell. All drills get three quarters of `STET_MEMORY` (by default, the machine's), and one address gets half |
+| Memory | A drill reserves 64 MiB and 64 bytes a cell. All drills get three quarters of `STET_MEMORY` (by default, the machine's; 0 is no limit), and one address gets half |
 
 ## What's proved, and what's tested
 
@@ -115,8 +115,9 @@ don't show that the connection stays open, or that turns keep coming. So these a
 
 - That a console gets its answers. Small random drills are sent through the whole server on a
   simulated network, and what comes back is compared with a separate model.
-- That a turn doesn't wait for input while the wave has work, and that commands and other consoles
-  are served in mid-calculation.
+- That the nearest shores are answered first, and that a turn doesn't wait for input while the wave
+  has work.
+- That commands are served in mid-calculation, and that other consoles get their share of the core.
 - The `ready` and `error` lines, that the quota of open queries is 100,000, the limits on a line's
-  length, on silence and on memory, and shutting down. test/full_size.py runs the largest grid and a
-  full quota through the built server.
+  length, on silence and on memory, and shutting down. The scripts in test/, which need Linux, run
+  the built server with the largest grid, a full quota, a crowded core and full memory.
