@@ -10,8 +10,11 @@ calculation.
     stet build
     tmp/main --listen 127.0.0.1:9000
 
-There's no sign-in, and nothing is saved. A drill lasts as long as its connection. Here's one, from
-bash in another terminal. The lagoon touches the sea only between two corners of land.
+There's no sign-in, so **run it on a trusted network**. Anyone who can reach the port can fill the
+server with drills, and keep other consoles out.
+
+Nothing is saved, and a drill lasts as long as its connection. Here's one, from bash in another
+terminal. The lagoon touches the sea only between two corners of land.
 
     exec 3<>/dev/tcp/127.0.0.1/9000
     cat >&3 <<END
