@@ -1,5 +1,5 @@
 // The ocean: which cells are water, and how quickly a wave moves through each.
-import ./routes { can_step, is_inside, is_sea, step_micros }
+import ./routes { can_step, is_inside, is_sea, is_shore, step_micros }
 
 pub const max_side = 4096
 pub const max_cells = 2048 * 2048
@@ -143,4 +143,51 @@ pub fn Grid.has_water_in(self, area: Area) -> Bool {
   }
 
   false
+}
+
+// The area and the cells that touch it, as far as the grid goes.
+pub fn Grid.surroundings(self, area: Area) -> Area {
+  require @contains(area.first), @contains(area.last)
+  claim @contains(result.last)
+  claim every cell: Cell {
+    if is_shore(self, area, cell) { is_inside(result, cell) }
+  }
+
+  Area { first: @around(area.first).first, last: @around(area.last).last }
+}
+
+// True if the cell is water that shares a side with land in the area.
+pub fn Grid.is_on_shore(self, area: Area, cell: Cell) -> Bool {
+  claim result == is_shore(self, area, cell)
+
+  column = Int(cell.column)
+  row = Int(cell.row)
+  (@has_land_at(area, column - 1, row)
+      or @has_land_at(area, column + 1, row)
+      or @has_land_at(area, column, row - 1)
+      or @has_land_at(area, column, row + 1))
+    and @is_water(cell)
+}
+
+fn Grid.has_land_at(self, area: Area, column: Int, row: Int) -> Bool {
+  area.first.column <= column <= area.last.column
+    and area.first.row <= row <= area.last.row
+    and @cell_at(column, row) is some(cell)
+    and not @is_water(cell)
+}
+
+pub fn Grid.shore_of(self, area: Area) -> List<Cell> {
+  require @contains(area.first), @contains(area.last)
+  claim every cell: Cell { result.has(cell) == is_shore(self, area, cell) }
+
+  var shore = List<Cell>()
+  nearby = @surroundings(area)
+  for row in nearby.first.row..=nearby.last.row {
+    for column in nearby.first.column..=nearby.last.column {
+      cell = Cell { column, row }
+      if @is_on_shore(area, cell) { shore.push(cell) }
+    }
+  }
+
+  shore
 }

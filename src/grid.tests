@@ -1,4 +1,4 @@
-import ./charts { cell, chart, grid_of }
+import ./charts { cell, chart, grid_of, spot }
 
 fn pace(depth: Depth) -> Pace {
   :water(pace) = Terrain.at_depth(depth) else panic("not water")
@@ -52,4 +52,19 @@ test "the quickest step takes some time, and a grid of the slowest fits in Micro
   slowest =
     grid_of([[1, 1], [1, 1]], 100_000).step_time(cell(0, 0), cell(1, 1)) else panic("no step")
   expect slowest * max_cells < 1 << 58
+}
+
+test "a shore is the water that shares a side with an area's land, inside the area or not" {
+  grid = chart(["~~~~", "~##~", "~~~~"])
+  expect grid.shore_of(spot(1, 1)) == [cell(1, 0), cell(0, 1), cell(1, 2)]
+  expect grid.shore_of(Area.between(cell(3, 2), cell(2, 0))) == [cell(2, 0), cell(3, 1), cell(2, 2)]
+}
+
+test "open water has no shore, even beside land or at the grid's edge" {
+  expect chart(["~~#", "~~#"]).shore_of(Area.between(cell(0, 0), cell(1, 1))) == []
+}
+
+test "land that touches water only at a corner has no shore" {
+  expect chart(["##", "#~"]).shore_of(spot(0, 0)) == []
+  expect chart(["~#", "##"]).shore_of(spot(1, 1)) == []
 }

@@ -86,6 +86,22 @@ pub spec fn is_cut_off(grid: Grid, source: Area, cell: Cell) -> Bool {
   every route: Route { not leads_to(grid, source, route.cells, cell) }
 }
 
+// True if this place is a land cell of the area. What's beyond the grid's edge isn't land.
+spec fn is_land_in(grid: Grid, area: Area, column: Int, row: Int) -> Bool {
+  area.first.column <= column <= min(area.last.column, grid.shape.columns - 1)
+    and area.first.row <= row <= min(area.last.row, grid.shape.rows - 1)
+    and pace_at(grid, column, row) == 0
+}
+
+// A zone's shore is the water, inside its area or not, that shares a side with land in that area.
+pub spec fn is_shore(grid: Grid, area: Area, cell: Cell) -> Bool {
+  is_sea(grid, cell)
+    and (is_land_in(grid, area, cell.column - 1, cell.row)
+      or is_land_in(grid, area, cell.column + 1, cell.row)
+      or is_land_in(grid, area, cell.column, cell.row - 1)
+      or is_land_in(grid, area, cell.column, cell.row + 1))
+}
+
 // A straight line of cells. The cells of a diagonal touch only at their corners.
 pub type Line = row(Int) | column(Int) | rising(Int) | falling(Int)
 
