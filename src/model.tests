@@ -50,6 +50,26 @@ pub fn arrivals(
   }
 }
 
+// The water beside each land cell of the rectangle with these opposite corners.
+pub fn shore(depths: [List<Int>], a: (Int, Int), b: (Int, Int)) -> Set<(Int, Int)> {
+  var cells = Set<(Int, Int)>()
+  for x in min(a.0, b.0)..=max(a.0, b.0) {
+    for y in min(a.1, b.1)..=max(a.1, b.1) {
+      if depths[y][x] > 0 { continue }
+      for (dx, dy) in [(1, 0), (-1, 0), (0, 1), (0, -1)] {
+        if speed(depths, x + dx, y + dy) > 0.0 { cells.add((x + dx, y + dy)) }
+      }
+    }
+  }
+
+  cells
+}
+
+// The earliest of the times on a shore, or none if the wave never gets there.
+pub fn first_arrival(times: Map<(Int, Int), F64>, shore_cells: Set<(Int, Int)>) -> F64? {
+  shore_cells.filter_map(place => times.get(place)).min()
+}
+
 fn speed(depths: [List<Int>], x: Int, y: Int) -> F64 {
   if 0 <= y < depths.size and 0 <= x < depths[y].size and depths[y][x] > 0 {
     (9.81 * F64(depths[y][x])).sqrt()

@@ -4,7 +4,7 @@ part proofs/wave
 import ./front { Front, Visit, is_due_by }
 import ./grid { Area, Cell, Grid, Micros }
 import ./routes {
-  Route, can_arrive, can_step, is_cut_off, is_inside, is_sea, is_unbeaten, leads_to,
+  Route, can_arrive, can_step, is_cut_off, is_inside, is_sea, is_shore, is_unbeaten, leads_to,
   max_step_micros, route_micros, step_micros,
 }
 
@@ -17,10 +17,27 @@ pub spec fn is_right(grid: Grid, source: Area, cell: Cell, outcome: Outcome) -> 
   }
 }
 
+// Where and when the wave first reaches an area's shore.
+pub type Landfall = at(cell: Cell, time: Micros) | nowhere
+
+pub spec fn is_first_landfall(grid: Grid, source: Area, area: Area, landfall: Landfall) -> Bool {
+  match landfall {
+    :at(cell, time) => is_shore(grid, area, cell)
+      and can_arrive(grid, source, cell, time)
+      and every other: Cell {
+        if is_shore(grid, area, other) { is_unbeaten(grid, source, other, time) }
+      }
+    :nowhere => every cell: Cell {
+      if is_shore(grid, area, cell) { is_cut_off(grid, source, cell) }
+    }
+  }
+}
+
 pub type Wave { pub readonly grid: Frozen<Grid>, pub readonly source: Area, front: Front }
   claim marks_are_true(@grid, @source, @front)
   claim covers_source(@grid, @source, @front)
   claim covers_steps(@grid, @front, none)
+  claim is_in_order(@front)
   claim @front.shape == @grid.shape and times_are_bounded(@front)
   claim @work_left() <= 10 * @grid.shape.columns * @grid.shape.rows
 
@@ -90,6 +107,26 @@ pub fn Wave.outcome(self, cell: Cell) -> Outcome? {
     }
     :unseen | :due(_) => none
   }
+}
+
+pub spec fn Wave.has_reached_shore(self, area: Area) -> Bool {
+  any cell: Cell { is_shore(@grid, area, cell) and @has_reached(cell) }
+}
+
+// Returns none if the wave hasn't reached the area's shore, but still might.
+pub fn Wave.landfall(self, area: Area) -> Landfall? {
+  proved require @grid.contains(area.first), @grid.contains(area.last)
+  claim if result is some(landfall) { is_first_landfall(@grid, @source, area, landfall) }
+  claim (result is not none) == (@has_reached_shore(area) or @is_finished())
+
+  var first = Landfall.nowhere
+  for cell in @grid.shore_of(area) {
+    :reached(time) = @front.mark(cell) else continue
+    if first is :at(_, best) and best <= time { continue }
+    first = :at(cell, time)
+  }
+
+  if first is :nowhere and not @is_finished() { none } else { first }
 }
 
 // Does one small piece of work, and returns the cell that the wave reached by it, if any.

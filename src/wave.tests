@@ -63,3 +63,47 @@ test "at every moment, each outcome agrees with the model" (
     _ = wave.advance()
   }
 }
+
+test "a landfall is at the shore cell that's reached first, which needn't be the nearest" {
+  wave = finished(["~.#~", "~~~~"], spot(0, 0))
+  expect wave.landfall(spot(2, 0)) == :at(cell(2, 1), 7_139_146 + 5_048_187)
+}
+
+test "a lake's shore has no forecast until the sea is finished" {
+  var wave = Wave(Frozen.of(chart(["~~##~"])), spot(0, 0))
+  while not wave.is_finished() {
+    expect wave.landfall(spot(3, 0)) is none
+    _ = wave.advance()
+  }
+
+  expect wave.landfall(spot(3, 0)) == :nowhere
+}
+
+test "at every moment, a landfall agrees with the model" (
+  seabed: Seabed,
+  more: [Seabed],
+  start: (Place, Place),
+  a: (Place, Place),
+  b: (Place, Place),
+) {
+  depths = model.ocean(5, 5, seabed, more)
+  times = model.arrivals(depths, (start.0, start.1), (start.0, start.1))
+  shore = model.shore(depths, (a.0, a.1), (b.0, b.1))
+  expected = model.first_arrival(times, shore)
+  var wave = Wave(Frozen.of(grid_of(depths)), spot(start.0, start.1)), is_reached = false
+  loop {
+    match wave.landfall(Area.between(cell(a.0, a.1), cell(b.0, b.1))) {
+      none => expect not is_reached and not wave.is_finished()
+      some(:nowhere) => expect expected is none and wave.is_finished()
+      some(:at(Cell { column, row }, time)) => {
+        expect shore.has((column, row)) and model.agrees(time, times[(column, row)])
+        expect expected is some(seconds) and model.agrees(time, seconds)
+      }
+    }
+
+    if wave.is_finished() { return }
+    if wave.advance() is some(Cell { column, row }) and shore.has((column, row)) {
+      is_reached = true
+    }
+  }
+}

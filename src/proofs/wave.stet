@@ -32,6 +32,17 @@ spec fn covers_steps(grid: Grid, front: Front, in_progress: Cell?) -> Bool {
   }
 }
 
+// Nothing that's still due is sooner than a cell that has been reached.
+spec fn is_in_order(front: Front) -> Bool {
+  every behind: Cell {
+    every ahead: Cell {
+      if front.mark_at(behind) is :reached(time) and front.mark_at(ahead) is :due(due) {
+        time <= due
+      }
+    }
+  }
+}
+
 // No time is more than one step for each cell that's been reached, so a time can't overflow.
 spec fn times_are_bounded(front: Front) -> Bool {
   reached_count = front.shape.columns * front.shape.rows - front.unreached_count()
