@@ -1,7 +1,9 @@
-// One console's drill: its latest source, and the queries that are waiting for that source's wave.
+// One console's drill: its latest source, and the queries and zones that wait for that source's
+// wave.
 import ./grid { Area, Cell, Grid }
-import ./routes { is_inside, is_sea, pace_at }
+import ./routes { is_inside, is_sea, is_shore, pace_at }
 import ./wave { Outcome, Wave, is_right }
+import ./zones { Zone, Zones }
 
 pub const max_open_queries = 100_000
 
@@ -15,6 +17,9 @@ pub table Refusal | word: Str {
   off_grid        | "off-grid"
   on_land         | "on-land"
   too_many        | "too-many"
+  name_taken      | "name-taken"
+  no_shore        | "no-shore"
+  unknown         | "unknown"
 }
 
 // It can't be copied, since going back to a copy would lose queries or answer them twice.
@@ -24,6 +29,7 @@ pub unique type Drill {
   pub readonly revision: Size = 0,
   open: Map<Cell, List<Text>> = Map(),
   pub readonly open_count: Size = 0,
+  pub readonly zones: Zones = Zones(),
   sources: ProofOnly<List<Area>> = proof_only([]),  // The source of each revision so far.
 }
   claim @sources.size == @revision and (@wave is none) == (@revision == 0)
@@ -64,6 +70,14 @@ spec fn is_between(cell: Cell, a: Position, b: Position) -> Bool {
     and min(a.row, b.row) <= cell.row <= max(a.row, b.row)
 }
 
+// The rectangle with these opposite corners, if they're on the grid.
+spec fn area_between(a: Position, b: Position) -> Area {
+  Area {
+    first: Cell { column: u16.wrap(min(a.column, b.column)), row: u16.wrap(min(a.row, b.row)) },
+    last: Cell { column: u16.wrap(max(a.column, b.column)), row: u16.wrap(max(a.row, b.row)) },
+  }
+}
+
 // Why a source has to be refused, if it does.
 pub spec fn Drill.source_refusal(self, corner: Position, opposite: Position) -> Refusal? {
   if not is_on(@grid, corner) or not is_on(@grid, opposite) { return :off_grid }
@@ -76,6 +90,16 @@ pub spec fn Drill.query_refusal(self, position: Position) -> Refusal? {
   if not is_on(@grid, position) { return :off_grid }
   if pace_at(@grid, position.column, position.row) == 0 { return :on_land }
   if @open_count == max_open_queries and not @has_calculated(position) { :too_many } else { none }
+}
+
+// Why a zone has to be refused, if it does.
+pub spec fn Drill.zone_refusal(self, name: Str, corner: Position, opposite: Position) -> Refusal? {
+  if not is_on(@grid, corner) or not is_on(@grid, opposite) { return :off_grid }
+  if @zones.by_name.has(name) { return :name_taken }
+  area = area_between(corner, opposite)
+  if not @zones.has_room_for(area) { return :too_many }
+  has_shore = any cell: Cell { is_shore(@grid, area, cell) }
+  if has_shore { none } else { :no_shore }
 }
 
 pub spec fn Drill.has_calculated(self, position: Position) -> Bool {
@@ -110,6 +134,7 @@ pub spec fn Drill.has_opened(self, before: Drill, name: Str, position: Position)
   @grid == before.grid
     and @sources == before.sources
     and identical(@wave, before.wave)
+    and identical(@zones, before.zones)
     and every cell: Cell {
       @waiting_at(cell)
         == if is_at(cell, position) {
@@ -120,8 +145,35 @@ pub spec fn Drill.has_opened(self, before: Drill, name: Str, position: Position)
     }
 }
 
+// Nothing but the zones has changed.
+spec fn Drill.has_same_calculation(self, before: Drill) -> Bool {
+  @grid == before.grid
+    and @sources == before.sources
+    and identical(@wave, before.wave)
+    and identical(@open, before.open)
+}
+
+pub spec fn Drill.has_watched(
+  self,
+  before: Drill,
+  name: Str,
+  corner: Position,
+  opposite: Position,
+) -> Bool {
+  @has_same_calculation(before)
+    and @zones.keeps_others(before.zones, name)
+    and @zones.by_name.get(name) == Zone { area: area_between(corner, opposite) }
+}
+
+pub spec fn Drill.has_unwatched(self, before: Drill, name: Str) -> Bool {
+  @has_same_calculation(before)
+    and @zones.keeps_others(before.zones, name)
+    and not @zones.by_name.has(name)
+}
+
 pub fn Drill.new(take grid: Grid) -> Drill {
   claim result.grid == old grid and result.revision == 0 and result.open_count == 0
+  claim result.zones.by_name.is_empty()
 
   Drill { grid: Frozen.of(grid) }
 }
@@ -163,6 +215,34 @@ pub fn Drill.ask(edit self, name: Str, position: Position) -> Answer? fails Refu
   @open.get_or_insert(cell, []).push(name)
   @open_count += 1
   none
+}
+
+pub fn Drill.watch(edit self, name: Str, corner: Position, opposite: Position) fails Refusal {
+  claim if (old self).zone_refusal(name, corner, opposite) is some(why) {
+    fails why
+  } else {
+    succeeds
+  }
+
+  claim if fails { identical(self, old self) }
+  claim if succeeds { @has_watched(old self, name, corner, opposite) }
+
+  area = Area.between(locate(@grid, corner), locate(@grid, opposite))
+  if @zones.by_name.has(name) { fail Refusal.name_taken }
+  if not @zones.has_room_for(area) { fail Refusal.too_many }
+
+  // A zone with no shore would get `no-landfall`, which reads as safe.
+  if @grid.shore_of(area).is_empty() { fail Refusal.no_shore }
+
+  @zones.add(name, area)
+}
+
+pub fn Drill.unwatch(edit self, name: Str) fails Refusal {
+  claim if (old self).zones.by_name.has(name) { succeeds } else { fails :unknown }
+  claim if fails { identical(self, old self) }
+  claim if succeeds { @has_unwatched(old self, name) }
+
+  _ = @zones.remove(name) else fail Refusal.unknown
 }
 
 fn locate(grid: Grid, position: Position) -> Cell fails Refusal {

@@ -101,6 +101,29 @@ test "a query behind the front is answered even when the quota is full" {
   expect drill.ask("behind", at(0))?.outcome == :arrives(0)
 }
 
+test "there may be 10,000 zones, whatever the number of open queries" {
+  var drill = Drill(chart(["~~#"]))
+  for _ in 0..100_000 { _ = drill.ask("0", at(1)) }
+  for i in 0..10_000 { drill.watch("{i}", at(2), at(2)) }
+  expect drill.watch("extra", at(2), at(2)) fails :too_many
+  expect drill.watch("sea", at(0), at(0)) fails :too_many
+  expect drill.watch("0", at(2), at(2)) fails :name_taken
+
+  drill.unwatch("0")
+  drill.watch("extra", at(2), at(2))
+}
+
+test "zones may have 1,000,000 cells, counting overlaps each time" {
+  var drill = Drill(chart(List.filled(10, "#" + "~".repeat(999)).map(row => row[..])))
+  for i in 0..100 { drill.watch("{i}", at(999, 0), at(0, 9)) }
+  expect drill.watch("extra", at(0), at(0)) fails :too_many
+
+  drill.unwatch("0")
+  drill.watch("one", at(0), at(0))
+  expect drill.watch("0", at(0, 0), at(999, 9)) fails :too_many
+  drill.watch("0", at(0, 0), at(998, 9))
+}
+
 type Step = ask(Place, Place) | revise(Place, Place, Place, Place) | advance(Place)
 
 // What a console knows: its unanswered queries, and what the model says of its latest source.

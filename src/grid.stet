@@ -133,6 +133,10 @@ pub fn Area.between(a: Cell, b: Cell) -> Area {
   }
 }
 
+pub fn Area.cell_count(self) -> Size {
+  max(Int(@last.column) - @first.column + 1, 0) * max(Int(@last.row) - @first.row + 1, 0)
+}
+
 pub fn Grid.has_water_in(self, area: Area) -> Bool {
   claim result == any cell: Cell { is_inside(area, cell) and is_sea(self, cell) }
 

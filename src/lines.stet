@@ -57,6 +57,12 @@ pub spec fn is_command_line(line: [u8]) -> Bool {
     ["source", a, b, c, d] =>
       is_coordinate(a) and is_coordinate(b) and is_coordinate(c) and is_coordinate(d)
     ["ask", name, column, row] => is_name(name) and is_coordinate(column) and is_coordinate(row)
+    ["watch", name, a, b, c, d] => is_name(name)
+      and is_coordinate(a)
+      and is_coordinate(b)
+      and is_coordinate(c)
+      and is_coordinate(d)
+    ["unwatch", name] => is_name(name)
     ["status"] => true
     else => false
   }
@@ -74,6 +80,11 @@ pub spec fn gives_command(line: [u8], command: Command) -> Bool {
       and gives_position(c, d, opposite)
     :ask(name, at) =>
       words is ["ask", word, column, row] and word == name.bytes and gives_position(column, row, at)
+    :watch(name, corner, opposite) => words is ["watch", word, a, b, c, d]
+      and word == name.bytes
+      and gives_position(a, b, corner)
+      and gives_position(c, d, opposite)
+    :unwatch(name) => words is ["unwatch", word] and word == name.bytes
     :status => words is ["status"]
   }
 }
@@ -102,6 +113,9 @@ spec fn refusal_text(why: Refusal) -> [u8] {
     :off_grid => "off-grid"
     :on_land => "on-land"
     :too_many => "too-many"
+    :name_taken => "name-taken"
+    :no_shore => "no-shore"
+    :unknown => "unknown"
   }
 }
 
@@ -126,6 +140,17 @@ pub spec fn carries_out(command: Command, before: Drill, after: Drill, reply: [u
       }
     } else {
       after.has_opened(before, name, at) and reply == ""
+    }
+    :watch(name, corner, opposite) => if before.zone_refusal(name, corner, opposite) is some(why) {
+      identical(after, before)
+        and reply == "refused watch " + name.bytes + " " + refusal_text(why) + "\n"
+    } else {
+      after.has_watched(before, name, corner, opposite) and reply == "watching " + name.bytes + "\n"
+    }
+    :unwatch(name) => if before.zones.by_name.has(name) {
+      after.has_unwatched(before, name) and reply == "unwatched " + name.bytes + "\n"
+    } else {
+      identical(after, before) and reply == "refused unwatch " + name.bytes + " unknown\n"
     }
     :status => identical(after, before) and reply == "status " + counts_text(after)
   }

@@ -152,7 +152,8 @@ test "a refusal changes nothing, and the drill goes on" {
 }
 
 test "a bad command ends the connection, after the replies to earlier ones" {
-  usage = "expected source COLUMN ROW COLUMN ROW, ask NAME COLUMN ROW or status"
+  usage = "expected source COLUMN ROW COLUMN ROW, ask NAME COLUMN ROW, "
+    + "watch NAME COLUMN ROW COLUMN ROW, unwatch NAME or status"
   bad_name = "a name is at most 64 bytes of printable text, with no spaces"
   cases = [
     ("", usage),
@@ -162,6 +163,12 @@ test "a bad command ends the connection, after the replies to earlier ones" {
     ("ask {"n".repeat(65)} 0 0", bad_name),
     ("ask a\x1bb 0 0", bad_name),
     ("ask Pier\u{a0}39 0 0", bad_name),  // This has a no-break space.
+    ("watch town 3 1", usage),
+    ("watch town 4 0 4 x", "expected a whole number"),
+    ("watch Pier\u{a0}39 4 0 4 0", bad_name),
+    ("unwatch", usage),
+    ("unwatch a b", usage),
+    ("unwatch a\x1bb", bad_name),
     (" ".repeat(257), "line too long"),
   ]
   with_server(() => {
@@ -277,4 +284,35 @@ test "at shutdown, a query that has no source gets the reason and no answer" {
     send_sigterm()
     expect last_words("a", "") == "error the server is shutting down\n"
   })
+}
+
+// A sea in the west, and a lake at 4 2 that touches it only at a corner.
+const coast = """
+  grid 6 3 10000
+  4000 4000 1000 100  0 0
+  4000 4000 1000   0  0 0
+  4000 2000  100   0 50 0
+
+  """
+
+// Plays a drill on the coast. Each step is some commands, and all the lines that they get.
+fn play_on_coast(steps: [(Str, List<Str>)]) {
+  with_server(() => {
+    expect send("a", coast) == "ready\n"
+    for (commands, replies) in steps { expect send("a", "{commands}\n").lines() == replies }
+  })
+}
+
+test "a zone is refused for the first reason that applies" {
+  play_on_coast([
+    ("watch hill 5 1 5 1", ["refused watch hill no-shore"]),
+    ("watch sea 0 0 2 2", ["refused watch sea no-shore"]),
+    ("watch town 3 1 3 1", ["watching town"]),
+    ("watch town 6 0 0 0", ["refused watch town off-grid"]),
+    ("watch town 5 1 5 1", ["refused watch town name-taken"]),
+    ("unwatch hill", ["refused unwatch hill unknown"]),
+    ("unwatch town", ["unwatched town"]),
+    ("unwatch town", ["refused unwatch town unknown"]),
+    ("source 0 0 0 0", ["revision 1 0"]),
+  ])
 }

@@ -11,6 +11,8 @@ const max_name_size = 64
 pub type Command =
   | source(corner: Position, opposite: Position)
   | ask(name: Text, at: Position)
+  | watch(name: Text, corner: Position, opposite: Position)
+  | unwatch(name: Text)
   | status
 
 // Input that ends the connection. The reason is sent to the console.
@@ -73,9 +75,13 @@ pub fn parse_command(line: [u8]) -> Command fails BadInput {
     ["source", column, row, other_column, other_row] =>
       :source(parse_position(column, row), parse_position(other_column, other_row))
     ["ask", name, column, row] => :ask(parse_name(name), parse_position(column, row))
+    ["watch", name, column, row, other_column, other_row] =>
+      :watch(parse_name(name), parse_position(column, row), parse_position(other_column, other_row))
+    ["unwatch", name] => :unwatch(parse_name(name))
     ["status"] => :status
     else => fail BadInput {
-      reason: "expected source COLUMN ROW COLUMN ROW, ask NAME COLUMN ROW or status",
+      reason: "expected source COLUMN ROW COLUMN ROW, ask NAME COLUMN ROW, "
+        + "watch NAME COLUMN ROW COLUMN ROW, unwatch NAME or status",
     }
   }
 }
@@ -120,6 +126,17 @@ pub fn reply_to(command: Command, edit drill: Drill) -> Text {
       }
 
       if known is some(answer) { answer_lines(answer) } else { "" }
+    }
+    :watch(name, corner, opposite) => {
+      drill.watch(name, corner, opposite) catch refusal {
+        return "refused watch {name} {refusal.word}\n"
+      }
+
+      "watching {name}\n"
+    }
+    :unwatch(name) => {
+      drill.unwatch(name) catch refusal { return "refused unwatch {name} {refusal.word}\n" }
+      "unwatched {name}\n"
     }
     :status => "status {drill.revision} {drill.open_count}\n"
   }

@@ -27,7 +27,10 @@ test "whatever is in its name, an answer has four words" {
 }
 
 test "any bytes are read or rejected, without a panic" (bytes: [u8]) {
-  line = concat([each("", "grid 1 1 ", "ask a 1 ", "source 1 1 1 "), bytes])
+  line = concat([
+    each("", "grid 1 1 ", "ask a 1 ", "source 1 1 1 ", "watch a 1 1 1 ", "unwatch "),
+    bytes,
+  ])
   _ = parse_shape(line) catch _ {}
   _ = parse_row(line, 1) catch _ {}
   _ = parse_command(line) catch _ {}
@@ -44,4 +47,11 @@ test "any position off the grid is refused" (column: Int, row: Int) {
     } else {
       ["refused ask a off-grid\n", "refused source off-grid\n"]
     }
+}
+
+test "any corner of a zone that's off the grid is refused" (column: Int, row: Int) {
+  var drill = Drill(chart(["~#"]))
+  corners = each("1 0 {column} {row}", "{column} {row} 1 0")
+  expect reply_to(parse_command("watch a {corners}"), edit drill)
+    == if 0 <= column <= 1 and row == 0 { "watching a\n" } else { "refused watch a off-grid\n" }
 }

@@ -83,6 +83,8 @@ fn run_drill(edit connection: Connection, shape: Shape) {
   claim never uses Drill.advance except [take_turn]
   claim never uses Drill.ask except [take_turn]
   claim never uses Drill.revise except [take_turn]
+  claim never uses Drill.watch except [take_turn]
+  claim never uses Drill.unwatch except [take_turn]
 
   // Every line is read as a row or as a command, so none is read and then dropped.
   claim never uses Connection.read_line except [read_grid, run_commands]
@@ -171,6 +173,8 @@ fn take_turn(edit connection: Connection, edit drill: Drill) {
   claim never uses Connection.send except [send]
   claim never uses Drill.ask except [protocol.reply_to]
   claim never uses Drill.revise except [protocol.reply_to]
+  claim never uses Drill.watch except [protocol.reply_to]
+  claim never uses Drill.unwatch except [protocol.reply_to]
   claim never uses Drill.new
 
   // No number of commands can keep the wave from moving.
