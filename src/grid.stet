@@ -150,7 +150,7 @@ pub fn Grid.has_water_in(self, area: Area) -> Bool {
 }
 
 // The area and the cells that touch it, as far as the grid goes.
-pub fn Grid.surroundings(self, area: Area) -> Area {
+fn Grid.surroundings(self, area: Area) -> Area {
   require @contains(area.first), @contains(area.last)
   claim @contains(result.last)
   claim every cell: Cell {

@@ -1,14 +1,20 @@
 // The stretches of coast that a console watches.
 import ./grid { Area }
+import ./zone_index { ZoneIndex }
 
 const max_zones = 10_000
 const max_zone_cells = 1_000_000
 
 pub data Zone { area: Area }
 
-pub type Zones { pub readonly by_name: Map<Text, Zone> = Map(), cell_count: Size = 0 }
+pub type Zones {
+  pub readonly by_name: Map<Text, Zone> = Map(),
+  cell_count: Size = 0,
+  index: ZoneIndex = ZoneIndex(),
+}
   claim @cell_count == @cells_watched()
   claim @by_name.size <= max_zones and @cell_count <= max_zone_cells
+  claim every name: Text { @index.areas.get(name) == @by_name.get(name)?.area }
 
 // The cells in the zones' rectangles, counting overlaps each time.
 spec fn Zones.cells_watched(self) -> Int { @by_name.values().sum(zone => zone.area.cell_count()) }
@@ -39,6 +45,7 @@ pub fn Zones.add(edit self, name: Str, area: Area) {
 
   @by_name[name] = Zone { area }
   @cell_count += area.cell_count()
+  @index.add(name, area)
 }
 
 // Returns none if no zone has that name.
@@ -49,5 +56,6 @@ pub fn Zones.remove(edit self, name: Str) -> Zone? {
 
   zone = try @by_name.swap_remove(name)
   @cell_count -= zone.area.cell_count()
+  @index.remove(name, zone.area)
   zone
 }
