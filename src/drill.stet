@@ -2,8 +2,8 @@
 // wave.
 import ./grid { Area, Cell, Grid }
 import ./routes { is_inside, is_sea, is_shore, pace_at }
-import ./wave { Outcome, Wave, is_right }
-import ./zones { Zone, Zones }
+import ./wave { Outcome, Wave, is_first_landfall, is_right }
+import ./zones { Forecast, Zone, Zones }
 
 pub const max_open_queries = 100_000
 
@@ -12,6 +12,11 @@ pub data Position { column: Int, row: Int }
 
 // The answer to all of the named queries, which are at one cell.
 pub data Answer { names: List<Text>, cell: Cell, revision: Size, outcome: Outcome }
+
+// Forecasts to send, and then the revision that has just become complete, if any.
+pub data Bulletin { forecasts: List<Forecast> = [], completed: Size? = none }
+
+pub data Progress { answer: Answer? = none, bulletin: Bulletin = Bulletin {} }
 
 pub table Refusal | word: Str {
   off_grid        | "off-grid"
@@ -46,6 +51,24 @@ pub unique type Drill {
     every cell, _ in @open { not wave.has_reached(cell) }
   }
 
+  // A zone waits only while the wave hasn't reached its shore. If it doesn't wait, it has been sent
+  // the right forecast for the latest source.
+  claim every _, zone in @zones.by_name {
+    if @wave is some(wave) {
+      if zone.is_waiting {
+        not wave.has_reached_shore(zone.area)
+      } else {
+        has_forecast(@grid, wave.source, zone)
+      }
+    } else {
+      zone.is_waiting
+    }
+  }
+
+spec fn has_forecast(grid: Grid, source: Area, zone: Zone) -> Bool {
+  zone.last is some(landfall) and is_first_landfall(grid, source, zone.area, landfall)
+}
+
 spec fn Drill.waiting_at(self, cell: Cell) -> [Text] {
   if @open.get(cell) is some(names) { names } else { [] }
 }
@@ -55,6 +78,26 @@ spec fn Drill.stands_by(self, answer: Answer) -> Bool {
   is_sea(@grid, answer.cell)
     and 1 <= answer.revision == @revision
     and is_right(@grid, @sources[answer.revision - 1], answer.cell, answer.outcome)
+}
+
+// The forecast is for a watched zone, names the latest revision, and is right for that revision's
+// source. There's no landfall only if the wave has nowhere left to go.
+spec fn Drill.stands_by_forecast(self, forecast: Forecast) -> Bool {
+  1 <= forecast.revision == @revision
+    and @zones.by_name.get(forecast.name) is some(zone)
+    and is_first_landfall(@grid, @sources[@revision - 1], zone.area, forecast.landfall)
+    and (forecast.landfall is not :nowhere or (@wave is some(wave) and wave.is_finished()))
+}
+
+// Its forecasts are right, and only the latest revision is called complete, when every zone has
+// been sent the right forecast for it.
+spec fn Drill.stands_by_bulletin(self, bulletin: Bulletin) -> Bool {
+  (every forecast in bulletin.forecasts { @stands_by_forecast(forecast) })
+    and if bulletin.completed is some(revision) {
+      1 <= revision == @revision and every _, zone in @zones.by_name {
+        not zone.is_waiting and has_forecast(@grid, @sources[revision - 1], zone)
+      }
+    }
 }
 
 spec fn is_at(cell: Cell, position: Position) -> Bool {
@@ -71,7 +114,7 @@ spec fn is_between(cell: Cell, a: Position, b: Position) -> Bool {
 }
 
 // The rectangle with these opposite corners, if they're on the grid.
-spec fn area_between(a: Position, b: Position) -> Area {
+pub spec fn area_between(a: Position, b: Position) -> Area {
   Area {
     first: Cell { column: u16.wrap(min(a.column, b.column)), row: u16.wrap(min(a.row, b.row)) },
     last: Cell { column: u16.wrap(max(a.column, b.column)), row: u16.wrap(max(a.row, b.row)) },
@@ -110,6 +153,7 @@ pub spec fn Drill.has_calculated(self, position: Position) -> Bool {
 }
 
 // The next revision starts from the rectangle with these corners, and has the same open queries.
+// Every zone waits for it.
 pub spec fn Drill.is_revision_of(
   self,
   before: Drill,
@@ -118,6 +162,7 @@ pub spec fn Drill.is_revision_of(
 ) -> Bool {
   @grid == before.grid
     and identical(@open, before.open)
+    and @zones.has_restarted(before.zones)
     and @revision == before.revision + 1
     and @sources[..before.revision] == before.sources
     and every cell: Cell {
@@ -153,22 +198,37 @@ spec fn Drill.has_same_calculation(self, before: Drill) -> Bool {
     and identical(@open, before.open)
 }
 
+// The zone has been added with no history. If its shore has been calculated, it has its forecast.
 pub spec fn Drill.has_watched(
   self,
   before: Drill,
   name: Str,
-  corner: Position,
-  opposite: Position,
+  area: Area,
+  bulletin: Bulletin,
 ) -> Bool {
   @has_same_calculation(before)
     and @zones.keeps_others(before.zones, name)
-    and @zones.by_name.get(name) == Zone { area: area_between(corner, opposite) }
+    and @stands_by_bulletin(bulletin)
+    and if @wave is some(wave) and (wave.has_reached_shore(area) or wave.is_finished()) {
+      bulletin.forecasts is [forecast]
+        and forecast.name == name
+        and forecast.previous is none
+        and @zones.by_name.get(name) == Zone { area, is_waiting: false, last: forecast.landfall }
+        and (bulletin.completed is not none) == not @zones.has_waiting()
+    } else {
+      bulletin == Bulletin {} and @zones.by_name.get(name) == Zone { area }
+    }
 }
 
-pub spec fn Drill.has_unwatched(self, before: Drill, name: Str) -> Bool {
+// The zone is gone, which completes the bulletin if it was the last one that waited for a wave.
+pub spec fn Drill.has_unwatched(self, before: Drill, name: Str, bulletin: Bulletin) -> Bool {
   @has_same_calculation(before)
     and @zones.keeps_others(before.zones, name)
     and not @zones.by_name.has(name)
+    and @stands_by_bulletin(bulletin)
+    and bulletin.forecasts.size == 0
+    and (bulletin.completed is not none)
+      == (@revision > 0 and before.zones.has_waiting() and not @zones.has_waiting())
 }
 
 pub fn Drill.new(take grid: Grid) -> Drill {
@@ -178,7 +238,7 @@ pub fn Drill.new(take grid: Grid) -> Drill {
   Drill { grid: Frozen.of(grid) }
 }
 
-// Starts a new calculation, which takes over the open queries.
+// Starts a new calculation, which takes over the open queries and all of the zones.
 pub fn Drill.revise(edit self, corner: Position, opposite: Position) fails Refusal {
   claim if (old self).source_refusal(corner, opposite) is some(why) { fails why } else { succeeds }
   claim if fails { identical(self, old self) }
@@ -193,6 +253,7 @@ pub fn Drill.revise(edit self, corner: Position, opposite: Position) fails Refus
   @wave = none  // This frees the old wave first, so that two are never in memory.
   @wave = Wave(@grid, source)
   @revision += 1
+  @zones.restart()
   @sources = proof_only(@sources + [source])
 }
 
@@ -217,7 +278,10 @@ pub fn Drill.ask(edit self, name: Str, position: Position) -> Answer? fails Refu
   none
 }
 
-pub fn Drill.watch(edit self, name: Str, corner: Position, opposite: Position) fails Refusal {
+// The bulletin has the zone's forecast if that's known already. Otherwise the zone waits until
+// `advance` issues it.
+pub fn Drill.watch(edit self, name: Str, corner: Position, opposite: Position) -> Bulletin
+    fails Refusal {
   claim if (old self).zone_refusal(name, corner, opposite) is some(why) {
     fails why
   } else {
@@ -225,7 +289,9 @@ pub fn Drill.watch(edit self, name: Str, corner: Position, opposite: Position) f
   }
 
   claim if fails { identical(self, old self) }
-  claim if succeeds { @has_watched(old self, name, corner, opposite) }
+  claim if succeeds {
+    @has_watched(old self, name, area_between(corner, opposite), result)
+  }
 
   area = Area.between(locate(@grid, corner), locate(@grid, opposite))
   if @zones.by_name.has(name) { fail Refusal.name_taken }
@@ -234,39 +300,47 @@ pub fn Drill.watch(edit self, name: Str, corner: Position, opposite: Position) f
   // A zone with no shore would get `no-landfall`, which reads as safe.
   if @grid.shore_of(area).is_empty() { fail Refusal.no_shore }
 
+  known = if @wave is some(wave) { wave.landfall(area) } else { none }
   @zones.add(name, area)
+  landfall = known else return Bulletin {}
+  forecasts = @zones.issue([name], @revision, landfall)
+  @bulletin_of(forecasts)
 }
 
-pub fn Drill.unwatch(edit self, name: Str) fails Refusal {
+pub fn Drill.unwatch(edit self, name: Str) -> Bulletin fails Refusal {
   claim if (old self).zones.by_name.has(name) { succeeds } else { fails :unknown }
   claim if fails { identical(self, old self) }
-  claim if succeeds { @has_unwatched(old self, name) }
+  claim if succeeds { @has_unwatched(old self, name, result) }
 
-  _ = @zones.remove(name) else fail Refusal.unknown
+  zone = @zones.remove(name) else fail Refusal.unknown
+  is_complete = @revision > 0 and zone.is_waiting and not @zones.has_waiting()
+  Bulletin { completed: if is_complete { @revision } else { none } }
 }
 
 fn locate(grid: Grid, position: Position) -> Cell fails Refusal {
   grid.cell_at(position.column, position.row) else fail Refusal.off_grid
 }
 
-// The wave only spreads while a query is waiting for it. A later query resumes it where it paused.
+// The wave only spreads while a query or a zone is waiting for it. A later one resumes it where it
+// paused.
 pub fn Drill.has_work(self) -> Bool {
-  claim result == (@revision > 0 and @open_count > 0)
+  claim result == (@revision > 0 and (@open_count > 0 or @zones.has_waiting()))
 
-  @wave is not none and not @open.is_empty()
+  @wave is not none and (not @open.is_empty() or @zones.has_waiting())
 }
 
-// A limit on the calls of `advance` until no query is open, unless there's a new source.
+// A limit on the calls of `advance` until nothing waits, unless there's a new source.
 spec fn Drill.work_left(self) -> Int {
   claim result >= 0
 
-  @open_count + if @wave is some(wave) { wave.work_left() } else { 0 }
+  @open_count + Int(@zones.has_waiting()) + if @wave is some(wave) { wave.work_left() } else { 0 }
 }
 
-// Does one small piece of work, and returns the answer that it led to, if any.
-pub fn Drill.advance(edit self) -> Answer? {
+// Does one small piece of work, and returns what it led to.
+pub fn Drill.advance(edit self) -> Progress {
   claim @sources == old @sources and @grid == old @grid
-  claim if result is some(answer) { @stands_by(answer) }
+  claim if result.answer is some(answer) { @stands_by(answer) }
+  claim @stands_by_bulletin(result.bulletin)
 
   // Every call gets nearer to the end, so the calculation can't go on forever.
   claim terminates
@@ -281,18 +355,42 @@ pub fn Drill.advance(edit self) -> Answer? {
 
   // A query stays open unless it's in the answer, and then it's closed.
   claim every cell: Cell {
-    if result is some(answer) and answer.cell == cell {
+    if result.answer is some(answer) and answer.cell == cell {
       answer.names == (old self).waiting_at(cell) and @waiting_at(cell).size == 0
     } else {
       @waiting_at(cell) == (old self).waiting_at(cell)
     }
   }
 
-  if @open.is_empty() { return none }
-  edit wave = @wave else return none
-  cell = if wave.is_finished() { @open.key_at(0) } else { try wave.advance() }
-  outcome = try wave.outcome(cell)
-  names = try @open.swap_remove(cell)
-  @open_count -= names.size
-  Answer { names, cell, revision: @revision, outcome }
+  // Likewise a zone waits until it has a forecast, and the last one completes the bulletin.
+  claim @zones.has_issued(old @zones, result.bulletin.forecasts)
+  claim (result.bulletin.completed is not none)
+    == ((old @zones).has_waiting() and not @zones.has_waiting())
+
+  var progress = Progress {}
+  if not @has_work() { return progress }
+  edit wave = @wave else return progress
+  if wave.is_finished() and @zones.has_waiting() {
+    forecasts = @zones.issue(@zones.by_name.keys(), @revision, :nowhere)
+    return Progress { bulletin: @bulletin_of(forecasts) }
+  }
+
+  cell = if wave.is_finished() { @open.key_at(0) } else { wave.advance() else return progress }
+  outcome = wave.outcome(cell) else return progress
+  if @open.swap_remove(cell) is some(names) {
+    @open_count -= names.size
+    progress.answer = Answer { names, cell, revision: @revision, outcome }
+  }
+
+  if @zones.has_waiting() and outcome is :arrives(time) {
+    forecasts = @zones.issue(@zones.index.names_at(@grid, cell), @revision, :at(cell, time))
+    progress.bulletin = @bulletin_of(forecasts)
+  }
+
+  progress
+}
+
+fn Drill.bulletin_of(self, take forecasts: List<Forecast>) -> Bulletin {
+  is_complete = not forecasts.is_empty() and not @zones.has_waiting()
+  Bulletin { forecasts, completed: if is_complete { @revision } else { none } }
 }

@@ -9,7 +9,7 @@ fn at(column: Int, row: Int = 0) -> Position { Position { column, row } }
 fn Drill.next_answer(edit self) -> Answer {
   loop {
     expect @has_work()
-    if @advance() is some(answer) { return answer }
+    if @advance().answer is some(answer) { return answer }
   }
 }
 
@@ -21,8 +21,8 @@ test "queries share one wave, and are answered as it reaches them" {
 
   expect not drill.has_work()
   drill.revise(at(0), at(0))
-  expect drill.advance() is none
-  expect drill.advance() == Answer {
+  expect drill.advance().answer is none
+  expect drill.advance().answer == Answer {
     names: ["near", "also near"],
     cell: cell(1, 0),
     revision: 1,
@@ -96,7 +96,7 @@ test "a query behind the front is answered even when the quota is full" {
   var drill = Drill(chart(["~~~"]))
   drill.revise(at(0), at(0))
   for _ in 0..100_000 { _ = drill.ask("far", at(2)) }
-  expect drill.advance() is none
+  expect drill.advance().answer is none
   expect drill.ask("ahead", at(1)) fails :too_many
   expect drill.ask("behind", at(0))?.outcome == :arrives(0)
 }
@@ -104,24 +104,24 @@ test "a query behind the front is answered even when the quota is full" {
 test "there may be 10,000 zones, whatever the number of open queries" {
   var drill = Drill(chart(["~~#"]))
   for _ in 0..100_000 { _ = drill.ask("0", at(1)) }
-  for i in 0..10_000 { drill.watch("{i}", at(2), at(2)) }
+  for i in 0..10_000 { _ = drill.watch("{i}", at(2), at(2)) }
   expect drill.watch("extra", at(2), at(2)) fails :too_many
   expect drill.watch("sea", at(0), at(0)) fails :too_many
   expect drill.watch("0", at(2), at(2)) fails :name_taken
 
-  drill.unwatch("0")
-  drill.watch("extra", at(2), at(2))
+  _ = drill.unwatch("0")
+  _ = drill.watch("extra", at(2), at(2))
 }
 
 test "zones may have 1,000,000 cells, counting overlaps each time" {
   var drill = Drill(chart(List.filled(10, "#" + "~".repeat(999)).map(row => row[..])))
-  for i in 0..100 { drill.watch("{i}", at(999, 0), at(0, 9)) }
+  for i in 0..100 { _ = drill.watch("{i}", at(999, 0), at(0, 9)) }
   expect drill.watch("extra", at(0), at(0)) fails :too_many
 
-  drill.unwatch("0")
-  drill.watch("one", at(0), at(0))
+  _ = drill.unwatch("0")
+  _ = drill.watch("one", at(0), at(0))
   expect drill.watch("0", at(0, 0), at(999, 9)) fails :too_many
-  drill.watch("0", at(0, 0), at(998, 9))
+  _ = drill.watch("0", at(0, 0), at(998, 9))
 }
 
 type Step = ask(Place, Place) | revise(Place, Place, Place, Place) | advance(Place)
@@ -169,12 +169,12 @@ test "however a drill goes, each query gets one answer, which is right for its r
           expected.times = times
         }
       }
-      :advance(count) => for _ in 0..=count * count { expected.check(drill.advance()) }
+      :advance(count) => for _ in 0..=count * count { expected.check(drill.advance().answer) }
     }
 
     expect drill.open_count == expected.open.size
   }
 
-  while drill.has_work() { expected.check(drill.advance()) }
+  while drill.has_work() { expected.check(drill.advance().answer) }
   expect expected.revision == 0 or expected.open.is_empty()
 }

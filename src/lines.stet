@@ -1,9 +1,10 @@
 // What the protocol's lines mean, written from README.md. Only claims use these definitions. They
 // call none of the code that they judge, and spell out its limits again.
-import ./drill { Answer, Drill, Position, Refusal }
+import ./drill { Answer, Bulletin, Drill, Position, Progress, Refusal, area_between }
 import ./grid { Shape, Terrain, is_terrain_at }
 import ./protocol { Command }
-import ./wave { Outcome }
+import ./wave { Landfall, Outcome }
+import ./zones { Forecast }
 
 // True if the word is a whole number in this range.
 spec fn is_number_in(word: [u8], low: Int, high: Int) -> Bool {
@@ -108,6 +109,48 @@ pub spec fn answers_text(answer: Answer) -> [u8] {
   answer.names.flat_map(name => answer_text(name.bytes, answer.revision, answer.outcome))
 }
 
+// The new time less the last one, both as printed.
+spec fn change_text(previous: Landfall?, time: Int) -> [u8] {
+  some(:at(_, last)) = previous else return "new"
+  now = time / 1000
+  before = last / 1000
+  if now >= before {
+    "+" + seconds_text(1000 * (now - before))
+  } else {
+    "-" + seconds_text(1000 * (before - now))
+  }
+}
+
+spec fn forecast_text(forecast: Forecast) -> [u8] {
+  subject = forecast.name.bytes + " " + signed_decimal(forecast.revision)
+  match forecast.landfall {
+    :at(cell, time) => "landfall "
+      + subject
+      + " "
+      + seconds_text(time)
+      + " "
+      + signed_decimal(cell.column)
+      + " "
+      + signed_decimal(cell.row)
+      + " "
+      + change_text(forecast.previous, time)
+      + "\n"
+    :nowhere => "no-landfall " + subject + "\n"
+  }
+}
+
+// One line for each forecast, and straight after them any `complete`.
+pub spec fn bulletin_text(bulletin: Bulletin) -> [u8] {
+  forecasts = bulletin.forecasts.flat_map(forecast => forecast_text(forecast))
+  revision = bulletin.completed else return forecasts
+  forecasts + "complete " + signed_decimal(revision) + "\n"
+}
+
+pub spec fn progress_text(progress: Progress) -> [u8] {
+  answer = progress.answer else return bulletin_text(progress.bulletin)
+  answers_text(answer) + bulletin_text(progress.bulletin)
+}
+
 spec fn refusal_text(why: Refusal) -> [u8] {
   match why {
     :off_grid => "off-grid"
@@ -145,10 +188,16 @@ pub spec fn carries_out(command: Command, before: Drill, after: Drill, reply: [u
       identical(after, before)
         and reply == "refused watch " + name.bytes + " " + refusal_text(why) + "\n"
     } else {
-      after.has_watched(before, name, corner, opposite) and reply == "watching " + name.bytes + "\n"
+      any bulletin: Bulletin {
+        after.has_watched(before, name, area_between(corner, opposite), bulletin)
+          and reply == "watching " + name.bytes + "\n" + bulletin_text(bulletin)
+      }
     }
     :unwatch(name) => if before.zones.by_name.has(name) {
-      after.has_unwatched(before, name) and reply == "unwatched " + name.bytes + "\n"
+      any bulletin: Bulletin {
+        after.has_unwatched(before, name, bulletin)
+          and reply == "unwatched " + name.bytes + "\n" + bulletin_text(bulletin)
+      }
     } else {
       identical(after, before) and reply == "refused unwatch " + name.bytes + " unknown\n"
     }

@@ -316,3 +316,106 @@ test "a zone is refused for the first reason that applies" {
     ("source 0 0 0 0", ["revision 1 0"]),
   ])
 }
+
+test "every zone gets a forecast for each revision, with the change since its last" {
+  play_on_coast([
+    ("watch north 5 0 4 0", ["watching north"]),
+    ("watch town 3 1 3 1", ["watching town"]),
+    ("watch lake 5 2 5 2", ["watching lake"]),
+    ("status", ["status 0 0"]),
+    (
+      "source 0 0 0 0",
+      [
+        "revision 1 0",
+        "landfall town 1 147.114 2 1 new",
+        "landfall north 1 336.324 3 0 new",
+        "no-landfall lake 1",
+        "complete 1",
+      ],
+    ),
+    (
+      "source 1 1 1 1",
+      [
+        "revision 2 0",
+        "landfall town 2 75.722 2 1 -71.392",
+        "landfall north 2 317.206 3 0 -19.118",
+        "no-landfall lake 2",
+        "complete 2",
+      ],
+    ),
+    (
+      "source 1 1 1 1",
+      [
+        "revision 3 0",
+        "landfall town 3 75.722 2 1 +0.000",
+        "landfall north 3 317.206 3 0 +0.000",
+        "no-landfall lake 3",
+        "complete 3",
+      ],
+    ),
+    (
+      "source 0 2 0 2",
+      [
+        "revision 4 0",
+        "landfall town 4 147.114 2 1 +71.392",
+        "landfall north 4 388.598 3 0 +71.392",
+        "no-landfall lake 4",
+        "complete 4",
+      ],
+    ),
+    ("source 5 0 5 0", ["refused source on-land"]),
+  ])
+}
+
+test "a shore may be on two waters, and a landfall after none is new" {
+  play_on_coast([
+    ("watch south 3 2 3 2", ["watching south"]),
+    ("watch town 3 1 3 1", ["watching town"]),
+    (
+      "source 0 0 0 0",
+      [
+        "revision 1 0",
+        "landfall town 1 147.114 2 1 new",
+        "landfall south 1 327.662 2 2 new",
+        "complete 1",
+      ],
+    ),
+    (
+      "source 4 2 4 2",
+      ["revision 2 0", "landfall south 2 0.000 4 2 -327.662", "no-landfall town 2", "complete 2"],
+    ),
+    (
+      "source 1 1 1 1",
+      [
+        "revision 3 0",
+        "landfall town 3 75.722 2 1 new",
+        "landfall south 3 256.270 2 2 +256.270",
+        "complete 3",
+      ],
+    ),
+  ])
+}
+
+test "a zone behind the front gets its forecast at once, and one that's watched anew has no history" {
+  play_on_coast([
+    ("ask town 3 0\nsource 0 0 0 0", ["revision 1 1", "arrival town 1 336.324"]),
+    ("watch town 0 0 5 2", ["watching town", "landfall town 1 147.114 2 1 new", "complete 1"]),
+    ("unwatch town", ["unwatched town"]),
+    ("watch town 4 0 4 0", ["watching town", "landfall town 1 336.324 3 0 new", "complete 1"]),
+  ])
+}
+
+test "a bulletin doesn't wait for open queries" {
+  play_on_coast([
+    (
+      "watch town 3 1 3 1\nask cape 3 0\nsource 0 0 0 0",
+      [
+        "watching town",
+        "revision 1 1",
+        "landfall town 1 147.114 2 1 new",
+        "complete 1",
+        "arrival cape 1 336.324",
+      ],
+    ),
+  ])
+}

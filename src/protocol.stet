@@ -1,8 +1,9 @@
 // The lines that a console sends and receives. README.md describes them for users.
-import ./drill { Answer, Drill, Position }
+import ./drill { Answer, Bulletin, Drill, Position }
 import ./grid { CellMeters, Depth, Micros, Shape, Side, Terrain, max_cells, max_side }
 import ./lines
-import ./wave { Outcome }
+import ./wave { Landfall, Outcome }
+import ./zones { Forecast }
 
 pub const max_command_size = 256
 pub const max_row_size = 16 * max_side  // This leaves room for columns that are lined up.
@@ -128,15 +129,18 @@ pub fn reply_to(command: Command, edit drill: Drill) -> Text {
       if known is some(answer) { answer_lines(answer) } else { "" }
     }
     :watch(name, corner, opposite) => {
-      drill.watch(name, corner, opposite) catch refusal {
+      bulletin = drill.watch(name, corner, opposite) catch refusal {
         return "refused watch {name} {refusal.word}\n"
       }
 
-      "watching {name}\n"
+      "watching {name}\n{bulletin_lines(bulletin)}"
     }
     :unwatch(name) => {
-      drill.unwatch(name) catch refusal { return "refused unwatch {name} {refusal.word}\n" }
-      "unwatched {name}\n"
+      bulletin = drill.unwatch(name) catch refusal {
+        return "refused unwatch {name} {refusal.word}\n"
+      }
+
+      "unwatched {name}\n{bulletin_lines(bulletin)}"
     }
     :status => "status {drill.revision} {drill.open_count}\n"
   }
@@ -153,6 +157,28 @@ fn answer_line(name: Str, revision: Size, outcome: Outcome) -> Text {
     :arrives(time) => "arrival {name} {revision} {seconds(time)}\n"
     :unreachable => "unreachable {name} {revision}\n"
   }
+}
+
+pub fn bulletin_lines(bulletin: Bulletin) -> Text {
+  claim result.bytes == lines.bulletin_text(bulletin)
+
+  forecasts = bulletin.forecasts.map(forecast => forecast_line(forecast)).join("")
+  if bulletin.completed is some(revision) { "{forecasts}complete {revision}\n" } else { forecasts }
+}
+
+fn forecast_line(forecast: Forecast) -> Text {
+  Forecast { name, revision, landfall, previous } = forecast
+  match landfall {
+    :at(cell, time) => "landfall {name} {revision} {seconds(time)} {cell.column} {cell.row} {change(previous, time)}\n"
+    :nowhere => "no-landfall {name} {revision}\n"
+  }
+}
+
+// Both times are rounded first, so that this is the difference between the two that were printed.
+fn change(previous: Landfall?, time: Micros) -> Text {
+  some(:at(_, earlier)) = previous else return "new"
+  micros = (time / 1000 - earlier / 1000) * 1000
+  if micros < 0 { "-{seconds(-micros)}" } else { "+{seconds(micros)}" }
 }
 
 fn seconds(time: Micros) -> Text { "{time / 1_000_000}.{(time / 1000 % 1000).zero_pad(3)}" }

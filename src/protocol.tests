@@ -1,11 +1,20 @@
 import unicode
-import ./charts { chart }
+import ./charts { cell, chart }
 
 test "times are rounded down to the millisecond" {
   expect seconds(0) == "0.000"
   expect seconds(2_999) == "0.002"
   expect seconds(59_999_999) == "59.999"
   expect seconds(86_400_050_000) == "86400.050"
+}
+
+test "a change is the difference between the times as they were printed" {
+  last = Landfall.at(cell(0, 0), 2_000_999)
+  expect change(last, each(2_000_000, 2_000_999)) == "+0.000"
+  expect change(last, 2_001_000) == "+0.001"
+  expect change(last, 1_999_999) == "-0.001"
+  expect change(last, 0) == "-2.000"
+  expect change(each(none, some(Landfall.nowhere)), 0) == "new"
 }
 
 test "a name may have 64 bytes, and has to be UTF-8" {

@@ -149,10 +149,10 @@ spec fn replies_so_far() -> [u8] {
   })
 }
 
-// The lines for the answers that the wave has led to so far.
+// The lines for the answers and forecasts that the wave has led to so far.
 spec fn answers_so_far() -> [u8] {
-  Drill.advance.calls.flat_map(call => if call.result is some(some(answer)) {
-    lines.answers_text(answer)
+  Drill.advance.calls.flat_map(call => if call.result is some(progress) {
+    lines.progress_text(progress)
   } else {
     []
   })
@@ -192,7 +192,8 @@ fn take_turn(edit connection: Connection, edit drill: Drill) {
 }
 
 // Runs commands that have arrived, and waits for one only if the wave has nothing to do. So open
-// queries are still answered after the console has closed its sending side, or after SIGTERM.
+// queries and waiting zones are still answered after the console has closed its sending side, or
+// after SIGTERM.
 fn run_commands(edit connection: Connection, edit drill: Drill, edit output: Text) {
   // Each line that's read is run once, as the command that it spells.
   claim before protocol.reply_to(command, _) {
@@ -234,7 +235,9 @@ fn spread_wave(edit drill: Drill, edit output: Text) {
 
   for _ in 0..advances_per_turn {
     if not drill.has_work() { break }
-    if drill.advance() is some(answer) { output.add(protocol.answer_lines(answer)) }
+    progress = drill.advance()
+    if progress.answer is some(answer) { output.add(protocol.answer_lines(answer)) }
+    output.add(protocol.bulletin_lines(progress.bulletin))
   }
 }
 

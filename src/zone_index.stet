@@ -80,14 +80,14 @@ pub fn ZoneIndex.remove(edit self, name: Str, area: Area) {
 }
 
 // The zones whose shore has this cell.
-pub fn ZoneIndex.names_at(self, grid: Grid, cell: Cell) -> List<Str> {
+pub fn ZoneIndex.names_at(self, grid: Grid, cell: Cell) -> List<Text> {
   claim every name: Text {
     result.has(name) == (@areas.get(name) is some(area) and is_shore(grid, area, cell))
   }
 
   tile = Cell { column: cell.column / tile_side, row: cell.row / tile_side }
   entries = @tiles.get(tile) else return []
-  var names = List<Str>()
+  var names = List<Text>()
   for entry in entries {
     if grid.is_on_shore(entry.area, cell) { names.push(entry.name.value) }
   }

@@ -38,8 +38,7 @@ test "as zones come and go, a cell finds just those whose shore has it" (
   for row in 0..34 {
     for column in 0..34 {
       expected = shores.filter(((_, shore)) => shore.has((column, row))).map(((name, _)) => name)
-      expect index.names_at(grid, cell(column, row)).map(name => copy name).sorted()
-        == expected.sorted()
+      expect index.names_at(grid, cell(column, row)).sorted() == expected.sorted()
     }
   }
 }
