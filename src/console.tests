@@ -4,15 +4,22 @@ import ./model { Place }
 
 pub type Width = Int where 1 <= it <= 100_000
 
+pub type Name = Int where 0 <= it < 4
+
 pub type Action =
   | ask(Place, Place)
   | ask_twice(Place, Place)
   | source(Place, Place, Place, Place)
+  | watch(Name, Place, Place, Place, Place)
+  | unwatch(Name)
   | status
 
 // A line that's owed at once. If it ends in a count of open queries, `asked` is how many had been
-// accepted by then.
-type Reply { start: Text, asked: Int? = none }
+// accepted by then. If it accepts a zone, `shore` is that zone's.
+type Reply { start: Text, asked: Int? = none, shore: Set<(Int, Int)> = Set() }
+
+// `last_millis` is the time in its last forecast, if that had one.
+type Zone { shore: Set<(Int, Int)>, is_waiting: Bool = true, last_millis: Int? = none }
 
 // `revision` is the latest one when the query was sent.
 type Query { place: (Int, Int), revision: Int }
@@ -23,6 +30,7 @@ pub type Script {
   pub readonly input: Text,
   replies: List<Reply> = [Reply { start: "ready" }],
   queries: Map<Text, Query> = Map(),
+  watched: Set<Text> = Set(),
   times: List<Map<(Int, Int), F64>> = [],  // What the model says of each revision.
 }
 
@@ -39,6 +47,9 @@ pub fn Script.new(depths: List<List<Int>>, width: Width, actions: [Action]) -> S
       :ask(x, y) => script.ask("q{i}", script.place(x, y))
       :ask_twice(x, y) => for name in ["a{i}", "b{i}"] { script.ask(name, script.place(x, y)) }
       :source(x1, y1, x2, y2) => script.source(script.place(x1, y1), script.place(x2, y2))
+      :watch(name, x1, y1, x2, y2) =>
+        script.watch("q{name}", script.place(x1, y1), script.place(x2, y2))
+      :unwatch(name) => script.unwatch("q{name}")
       :status => {
         script.input.add("status\n")
         script.replies.push(Reply {
@@ -87,12 +98,44 @@ fn Script.source(edit self, a: (Int, Int), b: (Int, Int)) {
   }
 }
 
-// Checks all that the server sent. Replies come in order, and answers may come between them.
+fn Script.watch(edit self, name: Str, a: (Int, Int), b: (Int, Int)) {
+  @input.add("watch {name} {a.0} {a.1} {b.0} {b.1}\n")
+  if @is_off_grid(a) or @is_off_grid(b) {
+    @replies.push(Reply { start: "refused watch {name} off-grid" })
+  } else if @watched.has(name) {
+    @replies.push(Reply { start: "refused watch {name} name-taken" })
+  } else if model.shore(@depths, a, b).is_empty() {
+    @replies.push(Reply { start: "refused watch {name} no-shore" })
+  } else {
+    @watched.add(name)
+    @replies.push(Reply { start: "watching {name}", shore: model.shore(@depths, a, b) })
+  }
+}
+
+fn Script.unwatch(edit self, name: Str) {
+  @input.add("unwatch {name}\n")
+  @replies.push(Reply {
+    start: if @watched.swap_remove(name) {
+      "unwatched {name}"
+    } else {
+      "refused unwatch {name} unknown"
+    },
+  })
+}
+
+// Checks all that the server sent. Replies come in order, and answers and forecasts may come
+// between them.
 pub fn Script.check(self, output: Str) {
   var answered = Set<Text>(), replied = 0, revision = 0
+  var zones = Map<Text, Zone>(), is_complete_owed = false
   for line in output.lines() {
     words = line.words().list()
-    if words[0] is "arrival" | "unreachable" {
+    was_waiting = has_waiting(zones)
+    if is_complete_owed {
+      expect line == "complete {revision}"
+    } else if words[0] is "landfall" | "no-landfall" {
+      @check_forecast(line, revision, edit zones[words[1]])
+    } else if words[0] is "arrival" | "unreachable" {
       query = @queries[words[1]]
       expect answered.add(words[1])
       expect revision >= query.revision
@@ -103,16 +146,52 @@ pub fn Script.check(self, output: Str) {
         expect line == "unreachable {words[1]} {revision}"
       }
     } else {
-      Reply { start, asked } = @replies[replied]
+      Reply { start, asked, shore } = @replies[replied]
       expect line == if asked is some(count) { "{start} {count - answered.size}" } else { start }
       replied += 1
-      if words[0] == "revision" { revision += 1 }
+      if words[0] == "watching" { zones[words[1]] = Zone { shore } }
+      if words[0] == "unwatched" { zones.swap_remove(words[1]) }
+      if words[0] == "revision" {
+        revision += 1
+        for _, edit zone in zones { zone.is_waiting = true }
+      }
     }
+
+    is_complete_owed = revision > 0 and was_waiting and not has_waiting(zones)
   }
 
   expect replied == @replies.size
   expect answered.size == if revision == 0 { 0 } else { @queries.size }
+  expect not is_complete_owed and (revision == 0 or not has_waiting(zones))
 }
+
+fn has_waiting(zones: Map<Text, Zone>) -> Bool { zones.any((_, zone) => zone.is_waiting) }
+
+fn Script.check_forecast(self, line: Str, revision: Int, edit zone: Zone) {
+  expect zone.is_waiting
+  zone.is_waiting = false
+  words = line.words().list()
+  times = @times[revision - 1]
+  first = model.first_arrival(times, zone.shore) else {
+    expect line == "no-landfall {words[1]} {revision}"
+    zone.last_millis = none
+    return
+  }
+
+  place = (number(words[4]), number(words[5]))
+  millis = number(words[3].replace(".", ""))
+  change: Text = match zone.last_millis {
+    none => "new"
+    some(last) => (if millis < last { "" } else { "+" }) + (F64(millis - last) / 1000.0).to_fixed(3)
+  }
+
+  expect line == "landfall {words[1]} {revision} {words[3]} {place.0} {place.1} {change}"
+  expect is_rounded_from(words[3], first, @width)
+  expect zone.shore.has(place) and is_rounded_from(words[3], times[place], @width)
+  zone.last_millis = millis
+}
+
+fn number(word: Str) -> Int { word.to_int() else panic("not a number") }
 
 // A time is never late. It's early by under a millisecond, and for each of at most 35 steps, by a
 // microsecond and a nanosecond a meter.

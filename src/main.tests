@@ -419,3 +419,46 @@ test "a bulletin doesn't wait for open queries" {
     ),
   ])
 }
+
+test "a zone that's still waiting at a revision gets no forecast for the old one" {
+  // The channel ends at land in column 4094, and it takes four turns to get there.
+  with_server(() => {
+    _ = send("a", channel() + "watch end 4094 0 4094 0\n")
+    expect send("a", "source 4090 0 4090 0\n")
+      == "revision 1 0\nlandfall end 1 15.144 4093 0 new\ncomplete 1\n"
+    expect send("a", "source 0 0 0 0\nsource 4092 0 4092 0\n").lines()
+      == ["revision 2 0", "revision 3 0", "landfall end 3 5.048 4093 0 -10.096", "complete 3"]
+    expect send("a", "source 0 0 0 0\nunwatch end\n").lines()
+      == ["revision 4 0", "unwatched end", "complete 4"]
+  })
+}
+
+test "a zone that's watched ahead of a paused wave resumes it" {
+  with_server(() => {
+    _ = send("a", channel() + "ask near 1 0\nsource 0 0 0 0\n")
+    expect send("a", "watch end 4094 0 4094 0\n")
+      == "watching end\nlandfall end 1 20662.229 4093 0 new\ncomplete 1\n"
+  })
+}
+
+test "consoles that watch at once each have their own zones and history" {
+  with_server(() => {
+    replies = simulate(only: [], () => tasks.map_index(3, i => {
+      _ = send("{i}", channel() + "watch end 4094 0 4094 0\nsource 0 0 0 0\n")
+      send("{i}", "source {i} 0 {i} 0\n")
+    }))
+
+    expect replies
+      == ["20662.229 4093 0 +0.000", "20657.181 4093 0 -5.048", "20652.133 4093 0 -10.096"].map(
+        forecast => "revision 2 0\nlandfall end 2 {forecast}\ncomplete 2\n"
+      )
+  })
+}
+
+test "at shutdown, a zone that has no source gets the reason and no forecast" {
+  with_server(() => {
+    _ = send("a", coast + "watch lake 5 2 5 2\n")
+    send_sigterm()
+    expect last_words("a", "") == "error the server is shutting down\n"
+  })
+}

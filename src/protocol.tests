@@ -1,5 +1,8 @@
 import unicode
-import ./charts { cell, chart }
+import ./charts { cell, chart, grid_of }
+import ./console { Action, Script }
+import ./drill { Progress }
+import ./model { Place, Seabed }
 
 test "times are rounded down to the millisecond" {
   expect seconds(0) == "0.000"
@@ -63,4 +66,28 @@ test "any corner of a zone that's off the grid is refused" (column: Int, row: In
   corners = each("1 0 {column} {row}", "{column} {row} 1 0")
   expect reply_to(parse_command("watch a {corners}"), edit drill)
     == if 0 <= column <= 1 and row == 0 { "watching a\n" } else { "refused watch a off-grid\n" }
+}
+
+fn next_lines(edit drill: Drill) -> Text {
+  Progress { answer, bulletin } = drill.advance()
+  (answer.map(known => answer_lines(known)) else "") + bulletin_lines(bulletin)
+}
+
+// The server finishes a small ocean in one turn, so only this test has commands in the middle.
+test "wherever in the calculation each command comes, the lines agree with the model" (
+  seabed: Seabed,
+  more: [Seabed],
+  steps: [(Action, Place)],
+) {
+  depths = model.ocean(5, 5, seabed, more)
+  script = Script(depths, 1000, steps.map(step => step.0))
+  var drill = Drill(grid_of(depths)), output = "ready\n"
+  for i, line in script.input.lines()[1 + depths.size..] {
+    output.add(reply_to(parse_command(line), edit drill))
+    pause = steps[i % steps.size].1
+    for _ in 0..pause * pause { output.add(next_lines(edit drill)) }
+  }
+
+  while drill.has_work() { output.add(next_lines(edit drill)) }
+  script.check(output)
 }
