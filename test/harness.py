@@ -13,6 +13,13 @@ ROWS = [[4000] * SIDE] * (SIDE - 2) + [[4000] * LAST + [0], [4000] * (LAST - 1) 
 OCEAN = f"grid {SIDE} {SIDE} 1000\n" + "".join(" ".join(map(str, row)) + "\n" for row in ROWS)
 
 
+def ocean_with_land(cells):
+    rows = [["4000"] * SIDE for _ in range(SIDE)]
+    for column, row in cells:
+        rows[row][column] = "0"
+    return f"grid {SIDE} {SIDE} 1000\n" + "".join(" ".join(row) + "\n" for row in rows)
+
+
 class Console:
     def __init__(self, grid, reply="ready", address="127.0.0.1", buffer_size=None):
         self.socket = socket.socket()

@@ -28,6 +28,16 @@ def answers_open_queries_before_it_shuts_down(server):
     assert server.wait(30) == 0
 
 
+def forecasts_for_waiting_zones_before_it_shuts_down(server):
+    with Console(OCEAN) as console:
+        console.send(f"watch cape {LAST} {LAST - 1} {LAST} {LAST - 1}\nsource 0 0 0 0\n")
+        console.expect("watching cape", "revision 1 0")
+        server.terminate()
+        assert console.receive().startswith("landfall cape 1 ")
+        console.expect("complete 1", "error the server is shutting down", "")
+    assert server.wait(30) == 0
+
+
 def tells_every_console_on_a_crowded_core_whatever_it_was_doing(server):
     # These are the longest turns that there are, and they outlast the server.
     work = f"ask lake {LAST} {LAST}\n" + f"source 0 0 {LAST} {LAST - 1}\n" * 2500
@@ -62,5 +72,6 @@ def tells_every_console_on_a_crowded_core_whatever_it_was_doing(server):
 
 if __name__ == "__main__":
     run("1G", [answers_open_queries_before_it_shuts_down])
+    run("1G", [forecasts_for_waiting_zones_before_it_shuts_down])
     run("1G", [gives_no_answer_for_a_calculation_that_shutdown_cuts_short])
     run("8G", [tells_every_console_on_a_crowded_core_whatever_it_was_doing])
