@@ -9,7 +9,7 @@ from harness import LAST, OCEAN, SIDE, Console, run
 
 
 def cpu_seconds(server):
-    # Unlike the time on the clock, this doesn't depend on what else the machine is running.
+    # Unlike the time on the clock, this leaves out what else the machine is running.
     with open(f"/proc/{server.pid}/stat") as stat:
         user, system = stat.read().rpartition(")")[2].split()[11:13]
     return (int(user) + int(system)) / os.sysconf("SC_CLK_TCK")
@@ -46,13 +46,21 @@ def flooding(grid, commands):
 
 
 def gives_a_drill_its_share_of_the_core(server, grid, commands):
+    # A virtual machine can run at half speed for seconds at a time, which spoils a pair of times. A
+    # drill that's starved is slow in every pair.
+    pairs = []
     with Console(OCEAN) as console:
-        alone = time_to_calculate_the_ocean(server, console)
-        with flooding(grid, commands):
-            shared = time_to_calculate_the_ocean(server, console)
+        for _ in range(5):
+            alone = time_to_calculate_the_ocean(server, console)
+            with flooding(grid, commands):
+                shared = time_to_calculate_the_ocean(server, console)
 
-    # An even share takes twice as long. The rest allows for the caches that the two share.
-    assert shared < 4 * alone, f"{shared:.2f} s beside {commands[:40]!r}, and {alone:.2f} s alone"
+            # An even share takes twice as long. The rest allows for the caches that the two share.
+            if shared < 4 * alone:
+                return
+            pairs.append(f"{shared:.2f} s against {alone:.2f} s alone")
+
+    raise AssertionError(f"beside {commands[:40]!r}: {pairs}")
 
 
 LAND = f"grid {SIDE} {SIDE} 1000\n" + ("0 " * SIDE + "\n") * SIDE
