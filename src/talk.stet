@@ -7,12 +7,15 @@ import ./admission
 import ./drill { Drill }
 import ./grid { Grid, Shape, Terrain }
 import ./lines
-import ./protocol { BadInput, error_line, max_command_size, max_row_size }
+import ./protocol { BadInput, Command, error_line, max_command_size, max_row_size }
 
 // Most turns take well under a millisecond, so answers leave promptly and a revision isn't kept
 // waiting. One with a source on a large grid takes tens.
 const commands_per_turn = 256
 const advances_per_turn = 1024
+
+// A `watch` or an `unwatch` takes anything from a microsecond to several milliseconds.
+const zone_time_per_turn = 1ms
 
 // A console may send this much before it reads any answers, which covers a full quota of queries.
 const max_unread_input = 16 << 20
@@ -216,6 +219,7 @@ fn run_commands(edit connection: Connection, edit drill: Drill, edit output: Tex
     connection.mark_idle()
   }
 
+  started = Clock.monotonic()
   for _ in 0..commands_per_turn {
     invariant protocol.reply_to.calls.size == Connection.read_line.calls.size
     invariant output.bytes == (old output).bytes + replies_so_far()
@@ -223,8 +227,15 @@ fn run_commands(edit connection: Connection, edit drill: Drill, edit output: Tex
     command = protocol.parse_command(connection.read_line(max_command_size))
     output.add(protocol.reply_to(command, edit drill))
 
-    // Starting a wave on a large grid is a turn's work by itself.
-    if command is :source(_, _) or not has_line(connection) { return }
+    if ends_turn(command, started) or not has_line(connection) { return }
+  }
+}
+
+fn ends_turn(command: Command, started: MonotonicTime) -> Bool {
+  match command {
+    :source(_, _) => true  // Starting a wave on a large grid is a turn's work by itself.
+    :watch(_, _, _) | :unwatch(_) => Clock.monotonic() - started >= zone_time_per_turn
+    :ask(_, _) | :status => false
   }
 }
 

@@ -72,6 +72,8 @@ FLOODS = [
     (OCEAN, f"source 0 0 0 0\nask lake {LAST} {LAST}\n"),
     (OCEAN, "source 0 0 0 0\n" + f"ask {0:064} 0 0\n" * 1000),
     (OCEAN, "status\n" * 100),
+    (OCEAN, "watch sea 0 0 999 999\n"),
+    (OCEAN, "source 0 0 0 0\n" + f"watch cape 1048 1048 {LAST} {LAST}\nunwatch cape\n" * 10),
 ]
 
 if __name__ == "__main__":

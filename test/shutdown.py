@@ -70,8 +70,25 @@ def tells_every_console_on_a_crowded_core_whatever_it_was_doing(server):
     assert server.wait(30) == 0
 
 
+def tells_consoles_that_keep_sending_the_largest_zones(server):
+    crowd = [Console(OCEAN) for _ in range(10)]
+    for console in crowd:
+        console.send("watch sea 0 0 999 999\n" * 2500)
+    for console in crowd:
+        console.expect("refused watch sea no-shore")
+
+    server.terminate()
+    for console in crowd:
+        with console:
+            *replies, last = console.lines.read().splitlines()
+            assert set(replies) == {"refused watch sea no-shore"}, replies
+            assert last == "error the server is shutting down", last
+    assert server.wait(30) == 0
+
+
 if __name__ == "__main__":
     run("1G", [answers_open_queries_before_it_shuts_down])
     run("1G", [forecasts_for_waiting_zones_before_it_shuts_down])
     run("1G", [gives_no_answer_for_a_calculation_that_shutdown_cuts_short])
     run("8G", [tells_every_console_on_a_crowded_core_whatever_it_was_doing])
+    run("8G", [tells_consoles_that_keep_sending_the_largest_zones])
