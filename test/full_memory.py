@@ -4,7 +4,7 @@ import contextlib
 import itertools
 from collections import Counter
 
-from harness import SIDE, Console, ocean_with_land, run
+from harness import Console, run
 
 QUOTA = 100_000
 ZONE_QUOTA = 10_000
@@ -67,17 +67,17 @@ def lets_every_drill_reach_all_of_its_limits_at_once(server, side, zones):
 
 
 def frees_the_room_that_zones_took_wherever_they_were(server):
-    rows = range(16, SIDE, 64)
-    with Console(ocean_with_land([(15, row) for row in rows])) as console:
+    rows = range(16, 1024, 16)
+    with Console("grid 128 1024 1000\n" + ("4000 0 " * 64 + "\n") * 1024) as console:
         before = peak_mib(server)
         for row in rows:
             # One zone stays behind each time.
-            names = range(row * 1000, row * 1000 + 2000)
+            names = range(row * 1000, (row + 1) * 1000)
             console.send("".join(watch(name, 0, row) for name in names))
             console.expect(*(f"watching {name:064}" for name in names))
             console.send("".join(f"unwatch {name:064}\n" for name in names[1:]))
             console.expect(*(f"unwatched {name:064}" for name in names[1:]))
-        assert peak_mib(server) - before < 8, f"{before} MiB, and then {peak_mib(server)}"
+        assert peak_mib(server) - before < 5, f"{before} MiB, and then {peak_mib(server)}"
 
 
 if __name__ == "__main__":
