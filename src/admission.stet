@@ -9,9 +9,9 @@ const max_wait = 5s
 // A cell's terrain and time take 16 bytes. The rest is for the front, which can hold every cell.
 const bytes_per_cell = 64
 
-// A full quota of open queries, their answers and 16 MiB of unread commands take about 36 MiB, and a
-// full quota of zones 7 more. The rest keeps a full server under half of its memory, above which a
-// connection stops reading ahead.
+// A full quota of open queries, their answers and 16 MiB of unread commands take about 36 MiB, and
+// a full quota of zones 7 more. The rest keeps a full server under half of its memory, above which
+// a connection stops reading ahead.
 const bytes_for_queries = 64 << 20
 
 pub type Rejection = too_large | full

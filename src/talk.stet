@@ -4,7 +4,7 @@ import runtime
 import tasks
 import server/listener { Connection, EndReason }
 import ./admission
-import ./drill { Drill }
+import ./drill { Bulletin, Drill }
 import ./grid { Grid, Shape, Terrain }
 import ./lines
 import ./protocol { BadInput, Command, error_line, max_command_size, max_row_size }
@@ -248,7 +248,7 @@ fn spread_wave(edit drill: Drill, edit output: Text) {
     if not drill.has_work() { break }
     progress = drill.advance()
     if progress.answer is some(answer) { output.add(protocol.answer_lines(answer)) }
-    output.add(protocol.bulletin_lines(progress.bulletin))
+    if progress.bulletin != Bulletin {} { output.add(protocol.bulletin_lines(progress.bulletin)) }
   }
 }
 
