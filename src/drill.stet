@@ -304,6 +304,7 @@ pub fn Drill.watch(edit self, name: Str, corner: Position, opposite: Position) -
   @zones.add(name, area)
   landfall = known else return Bulletin {}
   forecasts = @zones.issue([name], @revision, landfall)
+  prove forecasts.size == 1
   @bulletin_of(forecasts)
 }
 

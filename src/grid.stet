@@ -1,5 +1,5 @@
 // The ocean: which cells are water, and how quickly a wave moves through each.
-import ./routes { can_step, is_inside, is_sea, is_shore, step_micros }
+import ./routes { can_step, cells_in, is_before, is_inside, is_sea, is_shore, step_micros }
 
 pub const max_side = 4096
 pub const max_cells = 2048 * 2048
@@ -134,6 +134,8 @@ pub fn Area.between(a: Cell, b: Cell) -> Area {
 }
 
 pub fn Area.cell_count(self) -> Size {
+  claim result == cells_in(self)
+
   max(Int(@last.column) - @first.column + 1, 0) * max(Int(@last.row) - @first.row + 1, 0)
 }
 
@@ -186,9 +188,17 @@ pub fn Grid.shore_of(self, area: Area) -> List<Cell> {
 
   var shore = List<Cell>()
   nearby = @surroundings(area)
-  for row in nearby.first.row..=nearby.last.row {
-    for column in nearby.first.column..=nearby.last.column {
-      cell = Cell { column, row }
+  for row in Int(nearby.first.row)..Int(nearby.last.row) + 1 {
+    invariant every cell: Cell {
+      shore.has(cell) == (is_shore(self, area, cell) and cell.row < row)
+    }
+
+    for column in Int(nearby.first.column)..Int(nearby.last.column) + 1 {
+      invariant every cell: Cell {
+        shore.has(cell) == (is_shore(self, area, cell) and is_before(cell, column, row))
+      }
+
+      cell = Cell { column: u16(column), row: u16(row) }
       if @is_on_shore(area, cell) { shore.push(cell) }
     }
   }

@@ -110,7 +110,7 @@ pub spec fn answers_text(answer: Answer) -> [u8] {
 }
 
 // The new time less the last one, both as printed.
-spec fn change_text(previous: Landfall?, time: Int) -> [u8] {
+pub spec fn change_text(previous: Landfall?, time: Int) -> [u8] {
   some(:at(_, last)) = previous else return "new"
   now = time / 1000
   before = last / 1000
@@ -121,7 +121,7 @@ spec fn change_text(previous: Landfall?, time: Int) -> [u8] {
   }
 }
 
-spec fn forecast_text(forecast: Forecast) -> [u8] {
+pub spec fn forecast_text(forecast: Forecast) -> [u8] {
   subject = forecast.name.bytes + " " + signed_decimal(forecast.revision)
   match forecast.landfall {
     :at(cell, time) => "landfall "

@@ -167,6 +167,8 @@ pub fn bulletin_lines(bulletin: Bulletin) -> Text {
 }
 
 fn forecast_line(forecast: Forecast) -> Text {
+  claim result.bytes == lines.forecast_text(forecast)
+
   Forecast { name, revision, landfall, previous } = forecast
   match landfall {
     :at(cell, time) => "landfall {name} {revision} {seconds(time)} {cell.column} {cell.row} {change(previous, time)}\n"
@@ -176,6 +178,8 @@ fn forecast_line(forecast: Forecast) -> Text {
 
 // Both times are rounded first, so that this is the difference between the two that were printed.
 fn change(previous: Landfall?, time: Micros) -> Text {
+  claim result.bytes == lines.change_text(previous, time)
+
   some(:at(_, earlier)) = previous else return "new"
   micros = (time / 1000 - earlier / 1000) * 1000
   if micros < 0 { "-{seconds(-micros)}" } else { "+{seconds(micros)}" }

@@ -22,6 +22,18 @@ pub spec fn is_inside(area: Area, cell: Cell) -> Bool {
     and area.first.row <= cell.row <= area.last.row
 }
 
+pub spec fn cells_in(area: Area) -> Int {
+  claim result >= 0
+
+  if area.first.column > area.last.column or area.first.row > area.last.row { return 0 }
+  (area.last.column + 1 - area.first.column) * (area.last.row + 1 - area.first.row)
+}
+
+// True if a loop over rows, and then columns, has passed the cell when it gets to this place.
+pub spec fn is_before(cell: Cell, column: Int, row: Int) -> Bool {
+  cell.row < row or (cell.row == row and cell.column < column)
+}
+
 // A step joins two water cells that touch, and doesn't pass between two corners of land.
 pub spec fn can_step(grid: Grid, from: Cell, to: Cell) -> Bool {
   is_sea(grid, from)

@@ -4,8 +4,8 @@ part proofs/wave
 import ./front { Front, Visit, is_due_by }
 import ./grid { Area, Cell, Grid, Micros }
 import ./routes {
-  Route, can_arrive, can_step, is_cut_off, is_inside, is_sea, is_shore, is_unbeaten, leads_to,
-  max_step_micros, route_micros, step_micros,
+  Route, can_arrive, can_step, is_before, is_cut_off, is_inside, is_sea, is_shore, is_unbeaten,
+  leads_to, max_step_micros, route_micros, step_micros,
 }
 
 pub type Outcome = arrives(Micros) | unreachable
@@ -86,7 +86,14 @@ pub fn Wave.new(take grid: Frozen<Grid>, source: Area) -> Wave {
 
 pub spec fn Wave.has_reached(self, cell: Cell) -> Bool { @front.mark_at(cell) is :reached(_) }
 
-pub fn Wave.is_finished(self) -> Bool { @front.is_empty() }
+pub fn Wave.is_finished(self) -> Bool {
+  claim if result {
+    every cell: Cell { @has_reached(cell) or is_cut_off(@grid, @source, cell) }
+  }
+
+  proof if @front.visit_count() == 0 { the_rest_is_cut_off(self) }
+  @front.is_empty()
+}
 
 // Returns none if the cell hasn't been calculated yet.
 pub fn Wave.outcome(self, cell: Cell) -> Outcome? {
@@ -94,17 +101,17 @@ pub fn Wave.outcome(self, cell: Cell) -> Outcome? {
   claim if result is some(outcome) { is_right(@grid, @source, cell, outcome) }
   claim (result is not none) == (@has_reached(cell) or @is_finished())
 
+  // Wherever the wave has yet to go, it gets there no sooner.
+  claim if result is some(:arrives(time)) {
+    every other: Cell {
+      @has_reached(other) or is_unbeaten(@grid, @source, other, time)
+    }
+  }
+
+  proof nothing_ahead_is_sooner(self)
   match @front.mark(cell) {
     :reached(time) => :arrives(time)
-    :unseen if @is_finished() => {
-      prove every route: Route { not leads_to(@grid, @source, route.cells, cell) } by {
-        if leads_to(@grid, @source, route.cells, cell) {
-          crosses_front(@grid, @source, @front, route.cells, cell)
-        }
-      }
-
-      :unreachable
-    }
+    :unseen if @is_finished() => :unreachable
     :unseen | :due(_) => none
   }
 }
@@ -120,12 +127,22 @@ pub fn Wave.landfall(self, area: Area) -> Landfall? {
   claim (result is not none) == (@has_reached_shore(area) or @is_finished())
 
   var first = Landfall.nowhere
-  for cell in @grid.shore_of(area) {
+  shore = @grid.shore_of(area)
+  for i, cell in shore {
+    invariant if first is :at(place, best) {
+      is_shore(@grid, area, place) and @front.mark_at(place) == :reached(best)
+    }
+
+    invariant every j in 0..i {
+      if @front.mark_at(shore[j]) is :reached(time) { first is :at(_, best) and best <= time }
+    }
+
     :reached(time) = @front.mark(cell) else continue
     if first is :at(_, best) and best <= time { continue }
     first = :at(cell, time)
   }
 
+  proof nothing_ahead_is_sooner(self)
   if first is :nowhere and not @is_finished() { none } else { first }
 }
 

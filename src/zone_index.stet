@@ -1,16 +1,18 @@
 // Finds the zones whose shore has a given cell. The grid is cut into square tiles, and each lists
 // the zones in or beside it. A list for each shore cell could take hundreds of MiB.
 import ./grid { Area, Cell, Grid }
-import ./routes { is_inside, is_shore }
+import ./routes { is_before, is_inside, is_shore }
 
 const tile_side = 16
 
 // A zone's entries share one copy of its name.
 data Entry { name: Frozen<Text>, area: Area }
 
+type Tiles = Map<Cell, List<Entry>>  // A tile's place is counted in tiles.
+
 pub type ZoneIndex {
   pub readonly areas: ProofOnly<SpecMap<Text, Area>> = proof_only(SpecMap()),
-  tiles: Map<Cell, List<Entry>> = Map(),  // A tile's place is counted in tiles.
+  tiles: Tiles = Map(),
 }
   claim every tile: Cell {
     every name: Text {
@@ -21,9 +23,48 @@ pub type ZoneIndex {
     }
   }
 
-spec fn lists(tiles: Map<Cell, List<Entry>>, tile: Cell, name: Str, area: Area) -> Bool {
-  tiles.get(tile) is some(entries)
-    and any entry in entries { entry.name.value == name and entry.area == area }
+spec fn entries_in(tiles: Tiles, tile: Cell) -> [Entry] {
+  if tiles.get(tile) is some(entries) { entries } else { [] }
+}
+
+spec fn lists(tiles: Tiles, tile: Cell, name: Str, area: Area) -> Bool {
+  any entry in entries_in(tiles, tile) { entry.name.value == name and entry.area == area }
+}
+
+spec fn has_added(
+  before: Tiles,
+  after: Tiles,
+  name: Str,
+  area: Area,
+  column: Int,
+  row: Int,
+) -> Bool {
+  every tile: Cell {
+    entries_in(after, tile)
+      == if is_inside(tiles_near(area), tile) and is_before(tile, column, row) {
+        entries_in(before, tile) + [Entry { name: Frozen.of(name), area }]
+      } else {
+        entries_in(before, tile)
+      }
+  }
+}
+
+spec fn has_removed(
+  before: Tiles,
+  after: Tiles,
+  name: Str,
+  area: Area,
+  column: Int,
+  row: Int,
+) -> Bool {
+  every tile: Cell {
+    entries_in(after, tile)
+      == if is_inside(tiles_near(area), tile) and is_before(tile, column, row) {
+        entries_in(before, tile).filter(entry => entry.name.value != name)
+      } else {
+        entries_in(before, tile)
+      }
+  }
 }
 
 // The tiles that hold the area, or a cell that touches it.
@@ -52,9 +93,13 @@ pub fn ZoneIndex.add(edit self, name: Str, area: Area) {
 
   entry = Entry { name: Frozen.of(name), area }
   near = tiles_near(area)
-  for row in near.first.row..=near.last.row {
-    for column in near.first.column..=near.last.column {
-      @tiles.get_or_insert(Cell { column, row }, []).push(entry)
+  for row in Int(near.first.row)..Int(near.last.row) + 1 {
+    invariant has_added(old @tiles, @tiles, name, area, 0, row)
+
+    for column in Int(near.first.column)..Int(near.last.column) + 1 {
+      invariant has_added(old @tiles, @tiles, name, area, column, row)
+
+      @tiles.get_or_insert(Cell { column: u16(column), row: u16(row) }, []).push(entry)
     }
   }
 
@@ -66,9 +111,15 @@ pub fn ZoneIndex.remove(edit self, name: Str, area: Area) {
   claim @areas == (old @areas).without(name)
 
   near = tiles_near(area)
-  for row in near.first.row..=near.last.row {
-    for column in near.first.column..=near.last.column {
-      edit entries = @tiles[Cell { column, row }]
+  for row in Int(near.first.row)..Int(near.last.row) + 1 {
+    invariant has_removed(old @tiles, @tiles, name, area, 0, row)
+
+    for column in Int(near.first.column)..Int(near.last.column) + 1 {
+      invariant has_removed(old @tiles, @tiles, name, area, column, row)
+
+      tile = Cell { column: u16(column), row: u16(row) }
+      prove lists(old @tiles, tile, name, area)
+      edit entries = @tiles[tile]
       entries.retain(entry => entry.name.value != name)
 
       // Otherwise a console could leave every tile with room for a full quota of zones.
@@ -86,9 +137,29 @@ pub fn ZoneIndex.names_at(self, grid: Grid, cell: Cell) -> List<Text> {
   }
 
   tile = Cell { column: cell.column / tile_side, row: cell.row / tile_side }
+  prove every area: Area {
+    if is_shore(grid, area, cell) { is_inside(tiles_near(area), tile) }
+  }
+
+  prove every name: Text {
+    if @areas.get(name) is some(area) and is_shore(grid, area, cell) {
+      lists(@tiles, tile, name, area)
+    }
+  }
+
   entries = @tiles.get(tile) else return []
+  prove every entry in entries { lists(@tiles, tile, entry.name.value, entry.area) }
+  prove every entry in entries { @areas.get(entry.name.value) == entry.area }
   var names = List<Text>()
-  for entry in entries {
+  for i, entry in entries {
+    invariant every name in names {
+      @areas.get(name) is some(area) and is_shore(grid, area, cell)
+    }
+
+    invariant every j in 0..i {
+      if is_shore(grid, entries[j].area, cell) { names.has(entries[j].name.value) }
+    }
+
     if grid.is_on_shore(entry.area, cell) { names.push(entry.name.value) }
   }
 

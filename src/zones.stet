@@ -1,5 +1,6 @@
 // The stretches of coast that a console watches, and which of them wait for a forecast.
 import ./grid { Area }
+import ./routes { cells_in }
 import ./wave { Landfall }
 import ./zone_index { ZoneIndex }
 
@@ -23,7 +24,7 @@ pub type Zones {
   claim every name: Text { @index.areas.get(name) == @by_name.get(name)?.area }
 
 // The cells in the zones' rectangles, counting overlaps each time.
-spec fn Zones.cells_watched(self) -> Int { @by_name.values().sum(zone => zone.area.cell_count()) }
+spec fn Zones.cells_watched(self) -> Int { @by_name.values().sum(zone => cells_in(zone.area)) }
 
 // Every zone but the named one is as it was.
 pub spec fn Zones.keeps_others(self, before: Zones, name: Str) -> Bool {
@@ -76,7 +77,7 @@ pub fn Zones.has_waiting(self) -> Bool {
 }
 
 pub fn Zones.has_room_for(self, area: Area) -> Bool {
-  claim result == (@by_name.size < 10_000 and @cells_watched() + area.cell_count() <= 1_000_000)
+  claim result == (@by_name.size < 10_000 and @cells_watched() + cells_in(area) <= 1_000_000)
 
   @by_name.size < max_zones and area.cell_count() <= max_zone_cells - @cell_count
 }
@@ -121,6 +122,7 @@ pub fn Zones.issue(edit self, names: [Text], revision: Size, landfall: Landfall)
   }
 
   claim every name in names { not @is_waiting(name) }
+  claim result.size <= names.size
   claim terminates
 
   var forecasts = List<Forecast>()

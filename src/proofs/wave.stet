@@ -51,11 +51,6 @@ spec fn times_are_bounded(front: Front) -> Bool {
   }
 }
 
-// True if a loop over rows, and then columns, has passed the cell when it gets to this place.
-spec fn is_before(cell: Cell, column: Int, row: Int) -> Bool {
-  cell.row < row or (cell.row == row and cell.column < column)
-}
-
 // `front` is `start` after the steps out of `from` have been offered, up to this place.
 spec fn has_offered(
   grid: Grid,
@@ -119,6 +114,41 @@ proof fn crosses_front(grid: Grid, source: Area, front: Front, cells: [Cell], en
       prove time <= route_micros(grid, route.cells)  // No route beats a reached time.
     } else {
       crosses_front(grid, source, front, route.cells, previous)
+    }
+  }
+}
+
+// A route to a cell that hasn't been reached takes at least as long as any time that's final.
+proof fn nothing_ahead_is_sooner(wave: Wave) {
+  claim every behind: Cell {
+    every ahead: Cell {
+      if wave.front.mark_at(behind) is :reached(time) and not wave.has_reached(ahead) {
+        is_unbeaten(wave.grid, wave.source, ahead, time)
+      }
+    }
+  } by {
+    prove every route: Route {
+      if leads_to(wave.grid, wave.source, route.cells, ahead)
+          and wave.front.mark_at(behind) is :reached(time) {
+        route_micros(wave.grid, route.cells) >= time
+      }
+    } by {
+      crosses_front(wave.grid, wave.source, wave.front, route.cells, ahead)
+    }
+  }
+}
+
+// With nothing on the front, no route leads to a cell that hasn't been reached.
+proof fn the_rest_is_cut_off(wave: Wave) {
+  require wave.front.visit_count() == 0
+  claim every cell: Cell {
+    if not wave.has_reached(cell) { is_cut_off(wave.grid, wave.source, cell) }
+  } by {
+    prove wave.front.is_empty()
+    prove every route: Route { not leads_to(wave.grid, wave.source, route.cells, cell) } by {
+      if leads_to(wave.grid, wave.source, route.cells, cell) {
+        crosses_front(wave.grid, wave.source, wave.front, route.cells, cell)
+      }
     }
   }
 }
