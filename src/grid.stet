@@ -189,10 +189,6 @@ pub fn Grid.shore_of(self, area: Area) -> List<Cell> {
   var shore = List<Cell>()
   nearby = @surroundings(area)
   for row in Int(nearby.first.row)..Int(nearby.last.row) + 1 {
-    invariant every cell: Cell {
-      shore.has(cell) == (is_shore(self, area, cell) and cell.row < row)
-    }
-
     for column in Int(nearby.first.column)..Int(nearby.last.column) + 1 {
       invariant every cell: Cell {
         shore.has(cell) == (is_shore(self, area, cell) and is_before(cell, column, row))

@@ -1,5 +1,7 @@
 // Finds the zones whose shore has a given cell. The grid is cut into square tiles, and each lists
 // the zones in or beside it. A list for each shore cell could take hundreds of MiB.
+part proofs/zone_index
+
 import ./grid { Area, Cell, Grid }
 import ./routes { is_before, is_inside, is_shore }
 
@@ -14,6 +16,7 @@ pub type ZoneIndex {
   pub readonly areas: ProofOnly<SpecMap<Text, Area>> = proof_only(SpecMap()),
   tiles: Tiles = Map(),
 }
+  // A tile lists just the zones that are near it.
   claim every tile: Cell {
     every name: Text {
       every area: Area {
@@ -29,42 +32,6 @@ spec fn entries_in(tiles: Tiles, tile: Cell) -> [Entry] {
 
 spec fn lists(tiles: Tiles, tile: Cell, name: Str, area: Area) -> Bool {
   any entry in entries_in(tiles, tile) { entry.name.value == name and entry.area == area }
-}
-
-spec fn has_added(
-  before: Tiles,
-  after: Tiles,
-  name: Str,
-  area: Area,
-  column: Int,
-  row: Int,
-) -> Bool {
-  every tile: Cell {
-    entries_in(after, tile)
-      == if is_inside(tiles_near(area), tile) and is_before(tile, column, row) {
-        entries_in(before, tile) + [Entry { name: Frozen.of(name), area }]
-      } else {
-        entries_in(before, tile)
-      }
-  }
-}
-
-spec fn has_removed(
-  before: Tiles,
-  after: Tiles,
-  name: Str,
-  area: Area,
-  column: Int,
-  row: Int,
-) -> Bool {
-  every tile: Cell {
-    entries_in(after, tile)
-      == if is_inside(tiles_near(area), tile) and is_before(tile, column, row) {
-        entries_in(before, tile).filter(entry => entry.name.value != name)
-      } else {
-        entries_in(before, tile)
-      }
-  }
 }
 
 // The tiles that hold the area, or a cell that touches it.
@@ -137,19 +104,13 @@ pub fn ZoneIndex.names_at(self, grid: Grid, cell: Cell) -> List<Text> {
   }
 
   tile = Cell { column: cell.column / tile_side, row: cell.row / tile_side }
+
+  // This is why the cell's own tile is enough.
   prove every area: Area {
     if is_shore(grid, area, cell) { is_inside(tiles_near(area), tile) }
   }
 
-  prove every name: Text {
-    if @areas.get(name) is some(area) and is_shore(grid, area, cell) {
-      lists(@tiles, tile, name, area)
-    }
-  }
-
   entries = @tiles.get(tile) else return []
-  prove every entry in entries { lists(@tiles, tile, entry.name.value, entry.area) }
-  prove every entry in entries { @areas.get(entry.name.value) == entry.area }
   var names = List<Text>()
   for i, entry in entries {
     invariant every name in names {

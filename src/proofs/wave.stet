@@ -144,7 +144,6 @@ proof fn the_rest_is_cut_off(wave: Wave) {
   claim every cell: Cell {
     if not wave.has_reached(cell) { is_cut_off(wave.grid, wave.source, cell) }
   } by {
-    prove wave.front.is_empty()
     prove every route: Route { not leads_to(wave.grid, wave.source, route.cells, cell) } by {
       if leads_to(wave.grid, wave.source, route.cells, cell) {
         crosses_front(wave.grid, wave.source, wave.front, route.cells, cell)
