@@ -3,7 +3,7 @@
 A tsunami drill server. A console sends a depth grid, a source area and coastal queries over one TCP
 connection. The queries share one wavefront, and each is answered as soon as the front reaches it,
 before the rest of the ocean is calculated. A revised source moves the open queries to a new
-calculation.
+calculation. A console can also watch stretches of coast, which get a forecast for every revision.
 
 ## Running it
 
@@ -50,7 +50,9 @@ square. A depth is in meters below sea level, so **0 or less is land**. Columns 
 |-|-|
 | `source COLUMN ROW COLUMN ROW` | `revision N OPEN`. A new wave starts from the water in the rectangle with those opposite corners, and takes over the OPEN queries. Revisions count from 1. |
 | `ask NAME COLUMN ROW` | One answer, once it's known: `arrival NAME REVISION SECONDS` or `unreachable NAME REVISION`. Until then the query is open. |
-| `status` | `status REVISION OPEN`. The revision is 0 before the first source. |
+| `watch NAME COLUMN ROW COLUMN ROW` | `watching NAME`. The rectangle with those opposite corners becomes a [zone](#zones). |
+| `unwatch NAME` | `unwatched NAME`. The zone gets no more forecasts, its name and quota are freed, and its history is forgotten. |
+| `status` | `status REVISION OPEN`. The revision is 0 before the first source. OPEN counts only queries. |
 
 - SECONDS is the travel time from the source. `unreachable` means that no water leads there, and
   comes only when the wave has nowhere left to go.
@@ -58,27 +60,54 @@ square. A depth is in meters below sea level, so **0 or less is land**. Columns 
   answered at once. After a `revision` line, no answer names an earlier revision.
 - `refused source WHY` and `refused ask NAME WHY` change nothing, and the drill goes on. WHY is
   `off-grid`, `on-land` (the query's cell, or the whole source) or `too-many` (open queries).
-- `error REASON` ends the connection, as after a line that can't be read. Open queries then get no
-  answer, which doesn't mean that they're unreachable.
-- A console that closes its sending side still gets its answers.
+- `error REASON` ends the connection, as after a line that can't be read. Open queries and waiting
+  zones then get no answer, which doesn't mean that they're safe.
+- A console that closes its sending side still gets its answers and forecasts.
 
 The wave moves at √(9.81 × depth) meters a second, from a cell to any of the eight around it. It may
 round one corner of land, but not pass between two. Since it has only eight directions, a time in
 open water can be up to 8.3% later than a straight line's. The grid is flat, and doesn't wrap around.
+
+### Zones
+
+A zone's shore is every water cell, inside or outside its rectangle, that shares a side with a land
+cell in it. The grid's edge isn't land. Zones may overlap. A name is unique among the watched zones,
+but a query may share it.
+
+A zone waits from its `watching` line, and again from every `revision` line, until it gets one
+forecast:
+
+| Line | When it's sent |
+|-|-|
+| `landfall NAME REVISION SECONDS COLUMN ROW CHANGE` | As soon as the wave first reaches the shore. SECONDS is the earliest time of any shore cell, and COLUMN ROW is a cell with that time. |
+| `no-landfall NAME REVISION` | Once the wave has nowhere left to go, and has reached none of the shore. |
+
+- CHANGE is SECONDS less that of the zone's last forecast, as in `-71.392` (earlier) or `+0.000`. It's
+  `new` if there was no such forecast, or it was `no-landfall`.
+- A zone whose shore has been reached gets its forecast straight after `watching`. One that's still
+  waiting at a revision gets none for the old one.
+- `complete REVISION` follows straight after the forecast or `unwatched` that leaves no zone waiting,
+  though never before the first source. It doesn't wait for open queries. A zone that's added later
+  can bring another for the same revision.
+- `refused watch NAME WHY` and `refused unwatch NAME unknown` change nothing. WHY is the first that
+  applies of `off-grid`, `name-taken`, `too-many` (zones or their cells) and `no-shore`.
+
+### Limits
 
 | Limit | |
 |-|-|
 | Grid | 4,096 cells a side, and 4,194,304 in all. That takes 0.5 to 4 s to calculate in full |
 | Cell and depth | 1 to 100,000 m wide, and -12,000 to 12,000 m deep |
 | Open queries | 100,000 |
+| Zones | 10,000, with 1,000,000 cells in their rectangles, counting overlaps each time |
 | Name, command and row | 64 bytes of printable UTF-8 with no spaces (not even a no-break one), 256 bytes and 64 KiB |
 | Silence | An hour with nothing to calculate, or a minute before `ready` or within a line |
-| Memory | A drill reserves 64 MiB and 64 bytes a cell. All drills get three quarters of `STET_MEMORY` (by default, the machine's; 0 is no limit), and one address gets half |
+| Memory | A drill reserves 64 MiB and 64 bytes a cell, which covers its zones too. All drills get three quarters of `STET_MEMORY` (by default, the machine's; 0 is no limit), and one address gets half |
 
 ## What's proved, and what's tested
 
-These are proved for every grid, and for any order of sources, queries and calculation. src/routes.stet
-defines a route and its time, and src/lines.stet defines what each line means.
+These are proved for every grid, and for any order of commands and calculation. src/routes.stet
+defines a route, its time and a shore, and src/lines.stet defines what each line means.
 
 The wave:
 
@@ -88,8 +117,8 @@ The wave:
   the nanosecond, so deeper water is never slower.
 - An arrival time is exactly that of the quickest route.
 - A location is called unreachable only if no route leads there, however little has been calculated.
-- A calculation ends with every query answered, unless it gets a new source. It takes at most ten
-  steps for each cell and one for each query.
+- A calculation ends with no query open and no zone waiting, unless it gets a new source. It takes at
+  most ten steps for each cell, and one for each query or zone.
 
 Queries and sources:
 
@@ -99,14 +128,28 @@ Queries and sources:
 - A query on land is refused, so it's never called unreachable. A query or a source is refused just
   when one of the protocol's three reasons applies, and the reply names it. A refusal changes nothing.
 
+Zones:
+
+- A landfall names the latest revision and a cell of the zone's shore. The wave gets there in just
+  that time, and no route gets to any part of that shore sooner.
+- `no-landfall` comes only when the wave has nowhere left to go, and no route leads to that shore.
+- A zone gets a forecast only while it waits, and then stops waiting until the next revision. It gets
+  it in the step that first reaches its shore, or with `watching` if that's past.
+- At `complete`, every watched zone has had just one forecast for that revision. It comes just when a
+  forecast or an `unwatch` leaves none waiting, and there's a source.
+- CHANGE is the difference between the printed times of this forecast and the zone's last. A revision
+  keeps that history, and a zone that's watched anew has none.
+- A `watch` or an `unwatch` is refused just when one of its reasons applies, and the reply names the
+  first. Neither changes the queries, the wave or another zone.
+
 The lines:
 
 - A `grid` line, a row or a command parses just when it has the form and the values that are allowed
   above. The drill runs on the size, width and depths that were read, and on the commands as written.
 - A reply says what its command did. An answer has one line for each of its queries, with the time
-  rounded down to the millisecond.
-- The server works in turns, of some commands and then some steps. Each turn hands all of its replies
-  and answers to the connection, once and in order. It takes a step if there's one to take.
+  rounded down to the millisecond. A forecast has one line, and any `complete` comes straight after.
+- The server works in turns, of some commands and then some steps. Each turn hands all of its replies,
+  answers and forecasts to the connection, once and in order. It takes a step if there's one to take.
 
 No index or arithmetic in this project's code can fail. That leaves out two things, which are checked
 at run time and would end just that connection: the count of revisions, and that the memory limit is
@@ -116,11 +159,11 @@ The proofs stop at the calls that read a line from the connection and write byte
 on Stet's library for those, for words and numbers, and for which characters are printable. They
 don't show that the connection stays open, or that turns keep coming. So these are only tested:
 
-- That a console gets its answers. Small random drills are sent through the whole server on a
-  simulated network, and what comes back is compared with a separate model.
+- That a console gets its answers and forecasts. Small random drills are sent through the whole
+  server on a simulated network, and what comes back is compared with a separate model.
 - That the nearest shores are answered first, and that a turn doesn't wait for input while the wave
   has work.
 - That commands are served in mid-calculation, and that other consoles get their share of the core.
 - The `ready` and `error` lines, that the quota of open queries is 100,000, the limits on a line's
   length, on silence and on memory, and shutting down. The scripts in test/, which need Linux, run
-  the built server with the largest grid, a full quota, a crowded core and full memory.
+  the built server with the largest grid, full quotas, a crowded core and full memory.
