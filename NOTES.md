@@ -1,7 +1,11 @@
 # Notes
 
 ## Open questions about the spec
-None.
+- Should `times` wait for a row that isn't calculated yet? The ticket takes the wave to hold every
+  time, but it may be paused or under way, and calling the rest `unreachable` would break rule 2. So
+  `times` runs the wave until its row is known. Its reply has to come in order, so the commands behind
+  it, even an `ask` or a `source`, aren't taken until then, which can be a whole calculation. The other
+  way is to reply at once, with a new word or refusal for "not yet".
 
 ## Rules that must always hold
 1. The wave never crosses land, not even between two land cells that touch at a corner.
@@ -16,6 +20,9 @@ None.
 10. When `complete N` is sent, every watched zone has had exactly one forecast for revision N.
 11. A forecast is right for the revision that it names: the wave reaches no part of that shore sooner.
 12. A zone whose shore isn't yet calculated is never reported as `no-landfall`.
+13. A time in a `times` line is the one that `ask` gives for that cell, in the revision that the line
+    names.
+14. Reading times loses no answer or forecast, and repeats none.
 
 ## Other rules that a user would notice
 - A connection has one grid. Another grid needs another connection.
@@ -25,10 +32,12 @@ None.
   watches a zone.
 - A bad name ends the connection, as any line that can't be read does.
 - Every accepted `source` is a new revision, even if it repeats the last one.
-- The wave pauses while no query is open and no zone waits, and a later query or zone resumes it.
+- The wave pauses while no query, zone or `times` waits for it, and a later one resumes it.
 - When the wave reaches a cell, its queries are answered before its zones get their forecasts.
 - Once the wave has nowhere left to go, the waiting zones get `no-landfall` before the open queries
   get `unreachable`. A zone that's watched after that gets its forecast straight after `watching`.
+- A `times` that waited is sent after the answers and forecasts at the last cell that it waited for.
+  If it waited for the wave to end, it's after every `no-landfall` and `unreachable` line.
 - Unwatching the last zone brings `complete` if it was waiting, though no zone is then left.
 - Times are rounded down: a meter's to the nanosecond, each step's to the microsecond and an answer's
   to the millisecond.
@@ -37,8 +46,9 @@ None.
   `error the server is full`.
 - A console may send 16 MiB before it reads, and is disconnected if it leaves output unread for a
   minute.
-- At SIGTERM, open queries and waiting zones get about 9 s to be answered, and the console is then
-  sent `error the server is shutting down`. One that has stopped reading may miss that line.
+- At SIGTERM, open queries, waiting zones and a waiting `times` get about 9 s to be answered, and the
+  console is then sent `error the server is shutting down`. One that has stopped reading may miss that
+  line.
 - A console whose grid or command is rejected has up to ten minutes to finish sending, and can then
   read the reason.
 - Busy drills on one core get about equal shares of it, whatever commands they send.
