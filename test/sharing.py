@@ -1,8 +1,10 @@
 #!/usr/bin/env python3
 """Checks that a drill gets its share of the built server, whatever the other consoles do."""
 import contextlib
+import itertools
 import os
 import socket
+import time
 from concurrent.futures import ThreadPoolExecutor
 
 from harness import LAST, OCEAN, SIDE, Console, run
@@ -15,11 +17,21 @@ def cpu_seconds(server):
     return (int(user) + int(system)) / os.sysconf("SC_CLK_TCK")
 
 
-def time_to_calculate_the_ocean(server, console):
+def wait_until_idle(server):
+    for _ in range(600):
+        before = cpu_seconds(server)
+        time.sleep(0.1)
+        if cpu_seconds(server) == before:
+            return
+    raise AssertionError("the server is still working for a console that left")
+
+
+def time_to_reach_mid_ocean(server, console):
+    # This is short, so that the machine's speed seldom changes within a pair of times.
     started = cpu_seconds(server)
-    console.send(f"source 0 0 0 0\nask lake {LAST} {LAST}\n")
+    console.send(f"source 0 0 0 0\nask buoy {SIDE // 2} {SIDE // 2}\n")
     assert console.receive().startswith("revision")
-    assert console.receive().startswith("unreachable lake")
+    assert console.receive().startswith("arrival buoy")
     return cpu_seconds(server) - started
 
 
@@ -45,22 +57,44 @@ def flooding(grid, commands):
             neighbor.socket.shutdown(socket.SHUT_RDWR)
 
 
-def gives_a_drill_its_share_of_the_core(server, grid, commands):
-    # A virtual machine can run at half speed for seconds at a time, which spoils a pair of times. A
-    # drill that's starved is slow in every pair.
-    pairs = []
-    with Console(OCEAN) as console:
-        for _ in range(5):
-            alone = time_to_calculate_the_ocean(server, console)
-            with flooding(grid, commands):
-                shared = time_to_calculate_the_ocean(server, console)
+def is_mostly_fair(tries):
+    """Takes tries until the fair or the unfair ones lead by three, or else the most of 15 decide.
 
-            # An even share takes twice as long. The rest allows for the caches that the two share.
-            if shared < 4 * alone:
-                return
+    A virtual machine can run at half speed for seconds at a time, which spoils a try either way, so
+    no one try decides. A drill that's starved at random, four times in five, fails 98% of the time.
+    """
+    lead = 0
+    for is_fair in itertools.islice(tries, 15):
+        lead += 1 if is_fair else -1
+        if abs(lead) == 3:
+            break
+    return lead > 0
+
+
+def tells_a_starved_drill_from_a_noisy_machine():
+    for odd_one in range(5):
+        assert not is_mostly_fair(i % 5 == odd_one for i in itertools.count())
+        assert is_mostly_fair(i % 5 != odd_one for i in itertools.count())
+    for spoiled in itertools.combinations(range(5), 2):
+        assert is_mostly_fair(i % 5 not in spoiled for i in itertools.count())
+
+
+def gives_a_drill_its_share_of_the_core(server, grid, commands):
+    pairs = []
+
+    def tries():
+        while True:
+            wait_until_idle(server)  # The last neighbor's commands would count as time alone.
+            alone = time_to_reach_mid_ocean(server, console)
+            with flooding(grid, commands):
+                shared = time_to_reach_mid_ocean(server, console)
             pairs.append(f"{shared:.2f} s against {alone:.2f} s alone")
 
-    raise AssertionError(f"beside {commands[:40]!r}: {pairs}")
+            # An even share takes twice as long. The rest allows for the caches that the two share.
+            yield shared < 4 * alone
+
+    with Console(OCEAN) as console:
+        assert is_mostly_fair(tries()), f"beside {commands[:40]!r}: {pairs}"
 
 
 LAND = f"grid {SIDE} {SIDE} 1000\n" + ("0 " * SIDE + "\n") * SIDE
@@ -77,5 +111,6 @@ FLOODS = [
 ]
 
 if __name__ == "__main__":
+    tells_a_starved_drill_from_a_noisy_machine()
     for grid, commands in FLOODS:
         run("2G", [gives_a_drill_its_share_of_the_core], grid, commands)
