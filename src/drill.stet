@@ -1,8 +1,8 @@
-// One console's drill: its latest source, and the queries and zones that wait for that source's
-// wave.
+// One console's drill: its latest source, and the queries, zones and row of times that wait for
+// that source's wave.
 import ./grid { Area, Cell, Grid }
 import ./routes { is_inside, is_sea, is_shore, pace_at }
-import ./wave { Outcome, Wave, is_first_landfall, is_right }
+import ./wave { Outcome, Reading, Wave, are_right, is_first_landfall, is_right }
 import ./zones { Forecast, Zone, Zones }
 
 pub const max_open_queries = 100_000
@@ -16,7 +16,10 @@ pub data Answer { names: List<Text>, cell: Cell, revision: Size, outcome: Outcom
 // Forecasts to send, and then the revision that has just become complete, if any.
 pub data Bulletin { forecasts: List<Forecast> = [], completed: Size? = none }
 
-pub data Progress { answer: Answer? = none, bulletin: Bulletin = Bulletin {} }
+// A row of the map, from column 0.
+pub data Times { row: u16, revision: Size, readings: List<Reading> = [] }
+
+pub data Progress { answer: Answer? = none, bulletin: Bulletin = Bulletin {}, times: Times? = none }
 
 pub table Refusal | word: Str {
   off_grid        | "off-grid"
@@ -24,6 +27,7 @@ pub table Refusal | word: Str {
   too_many        | "too-many"
   name_taken      | "name-taken"
   no_shore        | "no-shore"
+  no_source       | "no-source"
   unknown         | "unknown"
 }
 
@@ -35,6 +39,7 @@ pub unique type Drill {
   open: Map<Cell, List<Text>> = Map(),
   pub readonly open_count: Size = 0,
   pub readonly zones: Zones = Zones(),
+  partial_times: Times? = none,  // The row that a `times` waits for, as far as it has been read.
   sources: ProofOnly<List<Area>> = proof_only([]),  // The source of each revision so far.
 }
   claim @sources.size == @revision and (@wave is none) == (@revision == 0)
@@ -63,6 +68,19 @@ pub unique type Drill {
     } else {
       zone.is_waiting
     }
+  }
+
+  // A row is read from the latest wave, and never past a cell that hasn't been calculated.
+  claim if @partial_times is some(times) {
+    @wave is some(wave)
+      and times.revision == @revision
+      and times.row < @grid.shape.rows
+      and are_right(@grid, wave.source, times.row, times.readings)
+      and every cell: Cell {
+        if cell.row == times.row and cell.column < times.readings.size {
+          not wave.is_uncalculated(cell)
+        }
+      }
   }
 
 spec fn has_forecast(grid: Grid, source: Area, zone: Zone) -> Bool {
@@ -98,6 +116,15 @@ spec fn Drill.stands_by_bulletin(self, bulletin: Bulletin) -> Bool {
         not zone.is_waiting and has_forecast(@grid, @sources[revision - 1], zone)
       }
     }
+}
+
+// It's a whole row, which has been calculated. It names the latest revision, and is right for that
+// revision's source.
+pub spec fn Drill.stands_by_times(self, times: Times) -> Bool {
+  1 <= times.revision == @revision
+    and @has_calculated_row(times.row)
+    and times.readings.size == @grid.shape.columns
+    and are_right(@grid, @sources[@revision - 1], times.row, times.readings)
 }
 
 spec fn is_at(cell: Cell, position: Position) -> Bool {
@@ -145,6 +172,18 @@ pub spec fn Drill.zone_refusal(self, name: Str, corner: Position, opposite: Posi
   if has_shore { none } else { :no_shore }
 }
 
+// Why a `times` has to be refused, if it does.
+pub spec fn Drill.times_refusal(self, row: Int) -> Refusal? {
+  if not (0 <= row < @grid.shape.rows) { return :off_grid }
+  if @revision == 0 { :no_source } else { none }
+}
+
+pub spec fn Drill.has_calculated_row(self, row: Int) -> Bool {
+  @wave is some(wave) and every cell: Cell {
+    if cell.row == row { not wave.is_uncalculated(cell) }
+  }
+}
+
 pub spec fn Drill.has_calculated(self, position: Position) -> Bool {
   @wave is some(wave)
     and is_on(@grid, position)
@@ -163,6 +202,7 @@ pub spec fn Drill.is_revision_of(
   @grid == before.grid
     and identical(@open, before.open)
     and @zones.has_restarted(before.zones)
+    and not @owes_times()
     and @revision == before.revision + 1
     and @sources[..before.revision] == before.sources
     and every cell: Cell {
@@ -180,6 +220,7 @@ pub spec fn Drill.has_opened(self, before: Drill, name: Str, position: Position)
     and @sources == before.sources
     and identical(@wave, before.wave)
     and identical(@zones, before.zones)
+    and @partial_times == before.partial_times
     and every cell: Cell {
       @waiting_at(cell)
         == if is_at(cell, position) {
@@ -190,12 +231,24 @@ pub spec fn Drill.has_opened(self, before: Drill, name: Str, position: Position)
     }
 }
 
+// Nothing has changed, except that a `times` now waits for this row.
+pub spec fn Drill.has_started_row(self, before: Drill, row: Int) -> Bool {
+  @grid == before.grid
+    and @sources == before.sources
+    and identical(@wave, before.wave)
+    and identical(@open, before.open)
+    and identical(@zones, before.zones)
+    and @partial_times is some(times)
+    and times.row == row
+}
+
 // Nothing but the zones has changed.
 spec fn Drill.has_same_calculation(self, before: Drill) -> Bool {
   @grid == before.grid
     and @sources == before.sources
     and identical(@wave, before.wave)
     and identical(@open, before.open)
+    and @partial_times == before.partial_times
 }
 
 // The zone has been added with no history. If its shore has been calculated, it has its forecast.
@@ -233,13 +286,14 @@ pub spec fn Drill.has_unwatched(self, before: Drill, name: Str, bulletin: Bullet
 
 pub fn Drill.new(take grid: Grid) -> Drill {
   claim result.grid == old grid and result.revision == 0 and result.open_count == 0
-  claim result.zones.by_name.is_empty()
+  claim result.zones.by_name.is_empty() and not result.owes_times()
 
   Drill { grid: Frozen.of(grid) }
 }
 
 // Starts a new calculation, which takes over the open queries and all of the zones.
 pub fn Drill.revise(edit self, corner: Position, opposite: Position) fails Refusal {
+  proved require not @owes_times()
   claim if (old self).source_refusal(corner, opposite) is some(why) { fails why } else { succeeds }
   claim if fails { identical(self, old self) }
   claim if succeeds { @is_revision_of(old self, corner, opposite) }
@@ -318,23 +372,44 @@ pub fn Drill.unwatch(edit self, name: Str) -> Bulletin fails Refusal {
   Bulletin { completed: if is_complete { @revision } else { none } }
 }
 
+// Returns the row if it has been calculated. Otherwise it's owed until `advance` returns it.
+pub fn Drill.read_times(edit self, row: Int) -> Times? fails Refusal {
+  proved require not @owes_times()
+  claim if (old self).times_refusal(row) is some(why) { fails why } else { succeeds }
+  claim if fails or result is not none { identical(self, old self) }
+  claim if succeeds { (result is not none) == (old self).has_calculated_row(row) }
+  claim if succeeds and result is some(times) { times.row == row and @stands_by_times(times) }
+  claim if succeeds and result is none { @has_started_row(old self, row) }
+
+  start = locate(@grid, Position { column: 0, row })
+  wave = @wave else fail Refusal.no_source
+  var times = Times { row: start.row, revision: @revision }
+  wave.read_row(times.row, edit times.readings)
+  if times.readings.size == @grid.shape.columns { return times }
+  @partial_times = times
+  none
+}
+
+pub fn Drill.owes_times(self) -> Bool { @partial_times is not none }
+
 fn locate(grid: Grid, position: Position) -> Cell fails Refusal {
   grid.cell_at(position.column, position.row) else fail Refusal.off_grid
 }
 
-// The wave only spreads while a query or a zone is waiting for it. A later one resumes it where it
-// paused.
+// The wave only spreads while a query, a zone or a `times` is waiting for it. A later one resumes
+// it where it paused.
 pub fn Drill.has_work(self) -> Bool {
-  claim result == (@revision > 0 and (@open_count > 0 or @zones.has_waiting()))
+  claim result == (@revision > 0 and (@open_count > 0 or @zones.has_waiting() or @owes_times()))
 
-  @wave is not none and (not @open.is_empty() or @zones.has_waiting())
+  @wave is not none and (not @open.is_empty() or @zones.has_waiting() or @owes_times())
 }
 
 // A limit on the calls of `advance` until nothing waits, unless there's a new source.
 spec fn Drill.work_left(self) -> Int {
   claim result >= 0
 
-  @open_count + Int(@zones.has_waiting()) + if @wave is some(wave) { wave.work_left() } else { 0 }
+  waiting = @open_count + Int(@zones.has_waiting()) + Int(@owes_times())
+  waiting + if @wave is some(wave) { wave.work_left() } else { 0 }
 }
 
 // Does one small piece of work, and returns what it led to.
@@ -368,12 +443,31 @@ pub fn Drill.advance(edit self) -> Progress {
   claim (result.bulletin.completed is not none)
     == ((old @zones).has_waiting() and not @zones.has_waiting())
 
+  // A row is owed until it's returned, and the wave goes no further while it's ready.
+  claim if result.times is some(times) {
+    @stands_by_times(times) and (old @partial_times)?.row == times.row and not @owes_times()
+  } else {
+    @partial_times?.row == (old @partial_times)?.row
+  }
+
+  claim if (old @partial_times) is some(times) and (old self).has_calculated_row(times.row) {
+    Wave.advance never called
+  }
+
   var progress = Progress {}
   if not @has_work() { return progress }
   edit wave = @wave else return progress
   if wave.is_finished() and @zones.has_waiting() {
     forecasts = @zones.issue(@zones.by_name.keys(), @revision, :nowhere)
     return Progress { bulletin: @bulletin_of(forecasts) }
+  }
+
+  // Once the wave has ended, the open queries go first.
+  if edit @partial_times is some(times) and (@open.is_empty() or not wave.is_finished()) {
+    wave.read_row(times.row, edit times.readings)
+    if times.readings.size == @grid.shape.columns {
+      return Progress { times: @partial_times.take() }
+    }
   }
 
   cell = if wave.is_finished() { @open.key_at(0) } else { wave.advance() else return progress }

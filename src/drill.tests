@@ -124,6 +124,54 @@ test "zones may have 1,000,000 cells, counting overlaps each time" {
   _ = drill.watch("0", at(0, 0), at(998, 9))
 }
 
+// Works until nothing waits, and returns all that it led to.
+fn Drill.finish(edit self) -> List<Progress> {
+  var results = List<Progress>()
+  while @has_work() { results.push(@advance()) }
+  results.filter(progress => progress != Progress {})
+}
+
+test "a row is refused if it's off the grid, or else if there's no source" {
+  var drill = Drill(chart(["~", "#"]))
+  expect drill.read_times(each(-1, 2, 65_536, Int.min_value())) fails :off_grid
+  expect drill.read_times(each(0, 1)) fails :no_source
+}
+
+test "a row ahead of the front resumes the wave, which stops once it has crossed that row" {
+  var drill = Drill(chart(["~", "~", "~", "#"]))
+  drill.revise(at(0), at(0))
+  expect drill.read_times(3) == Times { row: 3, revision: 1, readings: [:land] }
+
+  times = Times { row: 1, revision: 1, readings: [:water(:arrives(deep_step))] }
+  expect drill.read_times(1) is none
+  expect drill.finish() == [Progress { times }]
+  expect drill.read_times(1) == times
+  expect drill.read_times(2) is none
+}
+
+test "a row with a lake waits for the wave to end, and comes after every answer and forecast" {
+  var drill = Drill(chart(["~#~#", "~###", "~###"]))
+  _ = drill.ask("far", at(0, 2))
+  _ = drill.ask("lake", at(2))
+  _ = drill.watch("lakeside", at(3), at(3))
+  drill.revise(at(0), at(0))
+  expect drill.read_times(0) is none
+
+  [far, lakeside, lake, row] = drill.finish() else panic("expected four results")
+  expect far.answer?.names == ["far"] and lake.answer?.names == ["lake"]
+  expect lakeside.bulletin.completed == 1
+  expect row.times?.readings == [:water(:arrives(0)), :land, :water(:unreachable), :land]
+}
+
+test "a row may wait when the quota of queries is full, and isn't counted" {
+  var drill = Drill(chart(["~~"]))
+  drill.revise(at(0), at(0))
+  for _ in 0..100_000 { _ = drill.ask("far", at(1)) }
+  expect drill.read_times(0) is none
+  expect drill.open_count == 100_000
+  expect drill.finish().count(progress => progress.times is not none) == 1
+}
+
 type Step = ask(Place, Place) | revise(Place, Place, Place, Place) | advance(Place)
 
 // What a console knows: its unanswered queries, and what the model says of its latest source.

@@ -158,6 +158,7 @@ spec fn refusal_text(why: Refusal) -> [u8] {
     :too_many => "too-many"
     :name_taken => "name-taken"
     :no_shore => "no-shore"
+    :no_source => "no-source"
     :unknown => "unknown"
   }
 }

@@ -69,7 +69,7 @@ test "any corner of a zone that's off the grid is refused" (column: Int, row: In
 }
 
 fn next_lines(edit drill: Drill) -> Text {
-  Progress { answer, bulletin } = drill.advance()
+  Progress { answer, bulletin, times: _ } = drill.advance()
   (answer.map(known => answer_lines(known)) else "") + bulletin_lines(bulletin)
 }
 

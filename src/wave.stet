@@ -17,6 +17,20 @@ pub spec fn is_right(grid: Grid, source: Area, cell: Cell, outcome: Outcome) -> 
   }
 }
 
+// What a map shows at a cell.
+pub type Reading = land | water(Outcome)
+
+// The readings are right for the row's first cells.
+pub spec fn are_right(grid: Grid, source: Area, row: u16, readings: [Reading]) -> Bool {
+  readings.size <= grid.shape.columns and every column, reading in readings {
+    cell = Cell { column: u16(column), row }
+    match reading {
+      :land => not is_sea(grid, cell)
+      :water(outcome) => is_sea(grid, cell) and is_right(grid, source, cell, outcome)
+    }
+  }
+}
+
 // Where and when the wave first reaches an area's shore.
 pub type Landfall = at(cell: Cell, time: Micros) | nowhere
 
@@ -113,6 +127,31 @@ pub fn Wave.outcome(self, cell: Cell) -> Outcome? {
     :reached(time) => :arrives(time)
     :unseen if @is_finished() => :unreachable
     :unseen | :due(_) => none
+  }
+}
+
+// True for water that the wave hasn't reached, but still might.
+pub spec fn Wave.is_uncalculated(self, cell: Cell) -> Bool {
+  is_sea(@grid, cell) and not @has_reached(cell) and not @is_finished()
+}
+
+// Adds to a row's readings, up to its end or the first cell that hasn't been calculated yet.
+pub fn Wave.read_row(self, row: u16, edit readings: List<Reading>) {
+  proved require row < @grid.shape.rows, are_right(@grid, @source, row, readings)
+  claim are_right(@grid, @source, row, readings)
+  claim every cell: Cell {
+    if cell.row == row and old readings.size <= cell.column < readings.size {
+      not @is_uncalculated(cell)
+    }
+  }
+
+  claim readings.size == @grid.shape.columns
+    or @is_uncalculated(Cell { column: u16(readings.size), row })
+  claim terminates
+
+  while readings.size < @grid.shape.columns {
+    cell = Cell { column: u16(readings.size), row }
+    readings.push(if @grid.is_water(cell) { :water(@outcome(cell) else return) } else { :land })
   }
 }
 
