@@ -1,9 +1,9 @@
 // What the protocol's lines mean, written from README.md. Only claims use these definitions. They
 // call none of the code that they judge, and spell out its limits again.
-import ./drill { Answer, Bulletin, Drill, Position, Progress, Refusal, area_between }
+import ./drill { Answer, Bulletin, Drill, Position, Progress, Refusal, Times, area_between }
 import ./grid { Shape, Terrain, is_terrain_at }
 import ./protocol { Command }
-import ./wave { Landfall, Outcome }
+import ./wave { Landfall, Outcome, Reading }
 import ./zones { Forecast }
 
 // True if the word is a whole number in this range.
@@ -64,6 +64,7 @@ pub spec fn is_command_line(line: [u8]) -> Bool {
       and is_coordinate(c)
       and is_coordinate(d)
     ["unwatch", name] => is_name(name)
+    ["times", row] => is_coordinate(row)
     ["status"] => true
     else => false
   }
@@ -86,6 +87,7 @@ pub spec fn gives_command(line: [u8], command: Command) -> Bool {
       and gives_position(a, b, corner)
       and gives_position(c, d, opposite)
     :unwatch(name) => words is ["unwatch", word] and word == name.bytes
+    :times(row) => words is ["times", word] and parsed_int(word) == row
     :status => words is ["status"]
   }
 }
@@ -146,9 +148,23 @@ pub spec fn bulletin_text(bulletin: Bulletin) -> [u8] {
   forecasts + "complete " + signed_decimal(revision) + "\n"
 }
 
+pub spec fn reading_text(reading: Reading) -> [u8] {
+  match reading {
+    :land => "land"
+    :water(:arrives(time)) => seconds_text(time)
+    :water(:unreachable) => "unreachable"
+  }
+}
+
+pub spec fn times_text(times: Times) -> [u8] {
+  words = times.readings.map(reading => reading_text(reading)).join(" ")
+  "times " + signed_decimal(times.row) + " " + signed_decimal(times.revision) + " " + words + "\n"
+}
+
 pub spec fn progress_text(progress: Progress) -> [u8] {
-  answer = progress.answer else return bulletin_text(progress.bulletin)
-  answers_text(answer) + bulletin_text(progress.bulletin)
+  answers = if progress.answer is some(answer) { answers_text(answer) } else { [] }
+  row = if progress.times is some(times) { times_text(times) } else { [] }
+  answers + bulletin_text(progress.bulletin) + row
 }
 
 spec fn refusal_text(why: Refusal) -> [u8] {
@@ -201,6 +217,15 @@ pub spec fn carries_out(command: Command, before: Drill, after: Drill, reply: [u
       }
     } else {
       identical(after, before) and reply == "refused unwatch " + name.bytes + " unknown\n"
+    }
+    :times(row) => if before.times_refusal(row) is some(why) {
+      identical(after, before) and reply == "refused times " + refusal_text(why) + "\n"
+    } else if before.has_calculated_row(row) {
+      identical(after, before) and any times: Times {
+        times.row == row and before.stands_by_times(times) and reply == times_text(times)
+      }
+    } else {
+      after.has_started_row(before, row) and reply == ""
     }
     :status => identical(after, before) and reply == "status " + counts_text(after)
   }

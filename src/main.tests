@@ -153,7 +153,7 @@ test "a refusal changes nothing, and the drill goes on" {
 
 test "a bad command ends the connection, after the replies to earlier ones" {
   usage = "expected source COLUMN ROW COLUMN ROW, ask NAME COLUMN ROW, "
-    + "watch NAME COLUMN ROW COLUMN ROW, unwatch NAME or status"
+    + "watch NAME COLUMN ROW COLUMN ROW, unwatch NAME, times ROW or status"
   bad_name = "a name is at most 64 bytes of printable text, with no spaces"
   cases = [
     ("", usage),
@@ -169,6 +169,9 @@ test "a bad command ends the connection, after the replies to earlier ones" {
     ("unwatch", usage),
     ("unwatch a b", usage),
     ("unwatch a\x1bb", bad_name),
+    ("times", usage),
+    ("times 0 1", usage),
+    ("times 0.5", "expected a whole number"),
     (" ".repeat(257), "line too long"),
   ]
   with_server(() => {
@@ -460,5 +463,108 @@ test "at shutdown, a zone that has no source gets the reason and no forecast" {
     _ = send("a", coast + "watch lake 5 2 5 2\n")
     send_sigterm()
     expect last_words("a", "") == "error the server is shutting down\n"
+  })
+}
+
+test "a map can be read after a bulletin, and follows the latest revision" {
+  play_on_coast([
+    ("watch town 3 1 3 1\nwatch lake 5 2 5 2", ["watching town", "watching lake"]),
+    (
+      "source 0 0 0 0",
+      ["revision 1 0", "landfall town 1 147.114 2 1 new", "no-landfall lake 1", "complete 1"],
+    ),
+    (
+      "times 2\ntimes 0\nstatus\ntimes 1",
+      [
+        "times 2 1 100.963 132.328 327.662 land unreachable land",
+        "times 0 1 0.000 50.481 126.204 336.324 land land",
+        "status 1 0",
+        "times 1 1 50.481 71.391 147.114 land land land",
+      ],
+    ),
+    (
+      "source 1 1 1 1",
+      ["revision 2 0", "landfall town 2 75.722 2 1 -71.392", "no-landfall lake 2", "complete 2"],
+    ),
+    ("times 0", ["times 0 2 71.391 50.481 107.087 317.206 land land"]),
+    ("source 5 0 5 0", ["refused source on-land"]),
+    ("times 0", ["times 0 2 71.391 50.481 107.087 317.206 land land"]),
+  ])
+}
+
+test "a row has a query's time, and 0 all through a wide source" {
+  play_on_coast([
+    ("ask cape 3 0\nsource 0 0 1 2", ["revision 1 1", "arrival cape 1 285.842"]),
+    ("times 0", ["times 0 1 0.000 0.000 75.722 285.842 land land"]),
+  ])
+}
+
+test "from a source in the lake, a row's sea is unreachable" {
+  play_on_coast([
+    ("ask cape 3 0\nsource 4 2 4 2", ["revision 1 1", "unreachable cape 1"]),
+    ("times 2", ["times 2 1 unreachable unreachable unreachable land 0.000 land"]),
+  ])
+}
+
+test "a row is refused for the first reason that applies, and isn't sent later" {
+  play_on_coast([
+    ("times 3", ["refused times off-grid"]),
+    ("times -1", ["refused times off-grid"]),
+    ("times 0", ["refused times no-source"]),
+    ("status", ["status 0 0"]),
+    ("source 0 0 0 0", ["revision 1 0"]),
+  ])
+}
+
+test "water ahead of a paused wave gets its time in a row, and isn't called unreachable" {
+  play_on_coast([
+    (
+      "watch town 3 1 3 1\nsource 0 0 0 0",
+      ["watching town", "revision 1 0", "landfall town 1 147.114 2 1 new", "complete 1"],
+    ),
+    ("times 0", ["times 0 1 0.000 50.481 126.204 336.324 land land"]),
+    ("ask cape 3 0", ["arrival cape 1 336.324"]),
+  ])
+}
+
+// The channel's row, from a source in this column.
+fn channel_times(revision: Int, source: Int) -> Text {
+  words = List.filled_by(4094, column => {
+    (F64((column - source).abs() * 5_048_187 / 1000) / 1000.0).to_fixed(3)
+  })
+
+  "times 0 {revision} {words.join(" ")} land unreachable"
+}
+
+test "while a row waits, answers and forecasts keep coming, and later commands wait their turn" {
+  with_server(() => {
+    _ = send("a", channel() + "ask far 4000 0\nwatch end 4094 0 4094 0\n")
+    expect last_words("a", "source 0 0 0 0\ntimes 0\nstatus\nsource 1 0 1 0\ntimes 0\ntimes x\n")
+        .lines()
+      == [
+        "revision 1 1",
+        "arrival far 1 20192.748",
+        "landfall end 1 20662.229 4093 0 new",
+        "complete 1",
+        channel_times(1, 0),
+        "status 1 0",
+        "revision 2 0",
+        "landfall end 2 20657.181 4093 0 -5.048",
+        "complete 2",
+        channel_times(2, 1),
+        "error expected a whole number",
+      ]
+  })
+}
+
+test "consoles that read times at once each get their own wave's" {
+  with_server(() => {
+    replies = simulate(only: [], () => tasks.map_index(3, i => {
+      send("{i}", channel() + "source {i} 0 {i} 0\ntimes 0\n")
+    }))
+
+    for i, reply in replies {
+      expect reply == "ready\nrevision 1 0\n{channel_times(1, i)}\n"
+    }
   })
 }

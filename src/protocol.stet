@@ -1,8 +1,8 @@
 // The lines that a console sends and receives. README.md describes them for users.
-import ./drill { Answer, Bulletin, Drill, Position }
+import ./drill { Answer, Bulletin, Drill, Position, Times }
 import ./grid { CellMeters, Depth, Micros, Shape, Side, Terrain, max_cells, max_side }
 import ./lines
-import ./wave { Landfall, Outcome }
+import ./wave { Landfall, Outcome, Reading }
 import ./zones { Forecast }
 
 pub const max_command_size = 256
@@ -14,6 +14,7 @@ pub type Command =
   | ask(name: Text, at: Position)
   | watch(name: Text, corner: Position, opposite: Position)
   | unwatch(name: Text)
+  | times(row: Int)
   | status
 
 // Input that ends the connection. The reason is sent to the console.
@@ -79,10 +80,11 @@ pub fn parse_command(line: [u8]) -> Command fails BadInput {
     ["watch", name, column, row, other_column, other_row] =>
       :watch(parse_name(name), parse_position(column, row), parse_position(other_column, other_row))
     ["unwatch", name] => :unwatch(parse_name(name))
+    ["times", row] => :times(parse_number(row))
     ["status"] => :status
     else => fail BadInput {
       reason: "expected source COLUMN ROW COLUMN ROW, ask NAME COLUMN ROW, "
-        + "watch NAME COLUMN ROW COLUMN ROW, unwatch NAME or status",
+        + "watch NAME COLUMN ROW COLUMN ROW, unwatch NAME, times ROW or status",
     }
   }
 }
@@ -112,8 +114,9 @@ fn parse_number(word: [u8]) -> Int fails BadInput {
 }
 
 // Carries out the command, and returns what to send at once. That's nothing for a query that stays
-// open.
+// open, or a `times` that has to wait.
 pub fn reply_to(command: Command, edit drill: Drill) -> Text {
+  proved require not drill.owes_times()  // Otherwise this reply would overtake that one.
   claim lines.carries_out(command, old drill, drill, result.bytes)
 
   match command {
@@ -141,6 +144,10 @@ pub fn reply_to(command: Command, edit drill: Drill) -> Text {
       }
 
       "unwatched {name}\n{bulletin_lines(bulletin)}"
+    }
+    :times(row) => {
+      known = drill.read_times(row) catch refusal { return "refused times {refusal.word}\n" }
+      if known is some(times) { times_line(times) } else { "" }
     }
     :status => "status {drill.revision} {drill.open_count}\n"
   }
@@ -183,6 +190,23 @@ fn change(previous: Landfall?, time: Micros) -> Text {
   some(:at(_, earlier)) = previous else return "new"
   micros = (time / 1000 - earlier / 1000) * 1000
   if micros < 0 { "-{seconds(-micros)}" } else { "+{seconds(micros)}" }
+}
+
+pub fn times_line(times: Times) -> Text {
+  claim result.bytes == lines.times_text(times)
+
+  words = times.readings.map(reading => reading_word(reading)).join(" ")
+  "times {times.row} {times.revision} {words}\n"
+}
+
+fn reading_word(reading: Reading) -> Text {
+  claim result.bytes == lines.reading_text(reading)
+
+  match reading {
+    :land => "land"
+    :water(:arrives(time)) => seconds(time)
+    :water(:unreachable) => "unreachable"
+  }
 }
 
 fn seconds(time: Micros) -> Text { "{time / 1_000_000}.{(time / 1000 % 1000).zero_pad(3)}" }

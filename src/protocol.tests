@@ -40,7 +40,7 @@ test "whatever is in its name, an answer has four words" {
 
 test "any bytes are read or rejected, without a panic" (bytes: [u8]) {
   line = concat([
-    each("", "grid 1 1 ", "ask a 1 ", "source 1 1 1 ", "watch a 1 1 1 ", "unwatch "),
+    each("", "grid 1 1 ", "ask a 1 ", "source 1 1 1 ", "watch a 1 1 1 ", "unwatch ", "times "),
     bytes,
   ])
   _ = parse_shape(line) catch _ {}

@@ -14,8 +14,8 @@ import ./protocol { BadInput, Command, error_line, max_command_size, max_row_siz
 const commands_per_turn = 256
 const advances_per_turn = 1024
 
-// A `watch` or an `unwatch` takes anything from a microsecond to several milliseconds.
-const zone_time_per_turn = 1ms
+// A `watch`, an `unwatch` or a `times` takes anything from a microsecond to several milliseconds.
+const command_time_per_turn = 1ms
 
 // A console may send this much before it reads any answers, which covers a full quota of queries.
 const max_unread_input = 16 << 20
@@ -88,6 +88,7 @@ fn run_drill(edit connection: Connection, shape: Shape) {
   claim never uses Drill.revise except [take_turn]
   claim never uses Drill.watch except [take_turn]
   claim never uses Drill.unwatch except [take_turn]
+  claim never uses Drill.read_times except [take_turn]
 
   // Every line is read as a row or as a command, so none is read and then dropped.
   claim never uses Connection.read_line except [read_grid, run_commands]
@@ -152,7 +153,7 @@ spec fn replies_so_far() -> [u8] {
   })
 }
 
-// The lines for the answers and forecasts that the wave has led to so far.
+// The lines for the answers, forecasts and times that the wave has led to so far.
 spec fn answers_so_far() -> [u8] {
   Drill.advance.calls.flat_map(call => if call.result is some(progress) {
     lines.progress_text(progress)
@@ -178,6 +179,7 @@ fn take_turn(edit connection: Connection, edit drill: Drill) {
   claim never uses Drill.revise except [protocol.reply_to]
   claim never uses Drill.watch except [protocol.reply_to]
   claim never uses Drill.unwatch except [protocol.reply_to]
+  claim never uses Drill.read_times except [protocol.reply_to]
   claim never uses Drill.new
 
   // No number of commands can keep the wave from moving.
@@ -194,9 +196,10 @@ fn take_turn(edit connection: Connection, edit drill: Drill) {
   send(edit connection, output)
 }
 
-// Runs commands that have arrived, and waits for one only if the wave has nothing to do. So open
-// queries and waiting zones are still answered after the console has closed its sending side, or
-// after SIGTERM.
+// Runs commands that have arrived, and waits for one only if the wave has nothing to do. So
+// whatever waits for the wave is still answered after the console has closed its sending side, or
+// after SIGTERM. The commands behind a `times` that's owed stay unread, which keeps the replies in
+// order.
 fn run_commands(edit connection: Connection, edit drill: Drill, edit output: Text) {
   // Each line that's read is run once, as the command that it spells.
   claim before protocol.reply_to(command, _) {
@@ -214,7 +217,7 @@ fn run_commands(edit connection: Connection, edit drill: Drill, edit output: Tex
 
   if drill.has_work() {
     _ = connection.wait_for(never_woken, 0s, () => false)  // This collects input without waiting.
-    if not has_line(connection) { return }
+    if drill.owes_times() or not has_line(connection) { return }
   } else {
     connection.mark_idle()
   }
@@ -227,14 +230,15 @@ fn run_commands(edit connection: Connection, edit drill: Drill, edit output: Tex
     command = protocol.parse_command(connection.read_line(max_command_size))
     output.add(protocol.reply_to(command, edit drill))
 
-    if ends_turn(command, started) or not has_line(connection) { return }
+    if ends_turn(command, started) or drill.owes_times() or not has_line(connection) { return }
   }
 }
 
 fn ends_turn(command: Command, started: MonotonicTime) -> Bool {
   match command {
     :source(_, _) => true  // Starting a wave on a large grid is a turn's work by itself.
-    :watch(_, _, _) | :unwatch(_) => Clock.monotonic() - started >= zone_time_per_turn
+    :watch(_, _, _) | :unwatch(_) | :times(_) =>
+      Clock.monotonic() - started >= command_time_per_turn
     :ask(_, _) | :status => false
   }
 }
@@ -249,6 +253,7 @@ fn spread_wave(edit drill: Drill, edit output: Text) {
     progress = drill.advance()
     if progress.answer is some(answer) { output.add(protocol.answer_lines(answer)) }
     if progress.bulletin != Bulletin {} { output.add(protocol.bulletin_lines(progress.bulletin)) }
+    if progress.times is some(times) { output.add(protocol.times_line(times)) }
   }
 }
 
