@@ -12,11 +12,13 @@ pub type Action =
   | source(Place, Place, Place, Place)
   | watch(Name, Place, Place, Place, Place)
   | unwatch(Name)
+  | times(Place)
   | status
 
 // A line that's owed at once. If it ends in a count of open queries, `asked` is how many had been
-// accepted by then. If it accepts a zone, `shore` is that zone's.
-type Reply { start: Text, asked: Int? = none, shore: Set<(Int, Int)> = Set() }
+// accepted by then. If it accepts a zone, `shore` is that zone's. If it goes on with a word for
+// each cell, `row` is theirs.
+type Reply { start: Text, asked: Int? = none, shore: Set<(Int, Int)> = Set(), row: Int? = none }
 
 // `last_millis` is the time in its last forecast, if that had one.
 type Zone { shore: Set<(Int, Int)>, is_waiting: Bool = true, last_millis: Int? = none }
@@ -50,6 +52,7 @@ pub fn Script.new(depths: List<List<Int>>, width: Width, actions: [Action]) -> S
       :watch(name, x1, y1, x2, y2) =>
         script.watch("q{name}", script.place(x1, y1), script.place(x2, y2))
       :unwatch(name) => script.unwatch("q{name}")
+      :times(y) => script.read_times(script.place(0, y).1)
       :status => {
         script.input.add("status\n")
         script.replies.push(Reply {
@@ -123,6 +126,19 @@ fn Script.unwatch(edit self, name: Str) {
   })
 }
 
+fn Script.read_times(edit self, row: Int) {
+  @input.add("times {row}\n")
+  @replies.push(
+    if row >= @depths.size {
+      Reply { start: "refused times off-grid" }
+    } else if @times.is_empty() {
+      Reply { start: "refused times no-source" }
+    } else {
+      Reply { start: "times {row} {@times.size}", row }
+    }
+  )
+}
+
 // Checks all that the server sent. Replies come in order, and answers and forecasts may come
 // between them.
 pub fn Script.check(self, output: Str) {
@@ -146,8 +162,14 @@ pub fn Script.check(self, output: Str) {
         expect line == "unreachable {words[1]} {revision}"
       }
     } else {
-      Reply { start, asked, shore } = @replies[replied]
-      expect line == if asked is some(count) { "{start} {count - answered.size}" } else { start }
+      Reply { start, asked, shore, row } = @replies[replied]
+      if row is some(y) {
+        expect line == "{start} {words[3..].join(" ")}"
+        @check_row(y, revision, words[3..])
+      } else {
+        expect line == if asked is some(count) { "{start} {count - answered.size}" } else { start }
+      }
+
       replied += 1
       if words[0] == "watching" { zones[words[1]] = Zone { shore } }
       if words[0] == "unwatched" { zones.swap_remove(words[1]) }
@@ -163,6 +185,17 @@ pub fn Script.check(self, output: Str) {
   expect replied == @replies.size
   expect answered.size == if revision == 0 { 0 } else { @queries.size }
   expect not is_complete_owed and (revision == 0 or not has_waiting(zones))
+}
+
+fn Script.check_row(self, row: Int, revision: Int, words: [Str]) {
+  expect words.size == @depths[row].size
+  for column, word in words {
+    if @times[revision - 1].get((column, row)) is some(seconds) {
+      expect is_rounded_from(word, seconds, @width)
+    } else {
+      expect word == if @depths[row][column] <= 0 { "land" } else { "unreachable" }
+    }
+  }
 }
 
 fn has_waiting(zones: Map<Text, Zone>) -> Bool { zones.any((_, zone) => zone.is_waiting) }

@@ -69,8 +69,10 @@ test "any corner of a zone that's off the grid is refused" (column: Int, row: In
 }
 
 fn next_lines(edit drill: Drill) -> Text {
-  Progress { answer, bulletin, times: _ } = drill.advance()
-  (answer.map(known => answer_lines(known)) else "") + bulletin_lines(bulletin)
+  Progress { answer, bulletin, times } = drill.advance()
+  (answer.map(known => answer_lines(known)) else "")
+    + bulletin_lines(bulletin)
+    + (times.map(row => times_line(row)) else "")
 }
 
 // The server finishes a small ocean in one turn, so only this test has commands in the middle.
@@ -84,10 +86,41 @@ test "wherever in the calculation each command comes, the lines agree with the m
   var drill = Drill(grid_of(depths)), output = "ready\n"
   for i, line in script.input.lines()[1 + depths.size..] {
     output.add(reply_to(parse_command(line), edit drill))
+    while drill.owes_times() { output.add(next_lines(edit drill)) }
     pause = steps[i % steps.size].1
     for _ in 0..pause * pause { output.add(next_lines(edit drill)) }
   }
 
   while drill.has_work() { output.add(next_lines(edit drill)) }
   script.check(output)
+}
+
+// Runs the command, and then the wave for as long as anything waits.
+fn all_lines_for(command: Str, edit drill: Drill) -> Text {
+  var output = reply_to(parse_command(command), edit drill)
+  while drill.has_work() { output.add(next_lines(edit drill)) }
+  output
+}
+
+test "a row says of each cell just what a query does, in a drill that has read no times" (
+  seabed: Seabed,
+  more: [Seabed],
+  source: (Place, Place),
+  row: Place,
+) {
+  var depths = model.ocean(5, 5, seabed, more)
+  depths[source.1][source.0] = 4000
+  var mapped = Drill(grid_of(depths)), asked = Drill(grid_of(depths))
+  corner = Position { column: source.0, row: source.1 }
+  mapped.revise(corner, corner)
+  asked.revise(corner, corner)
+
+  words = all_lines_for("times {row}", edit mapped).words().list()
+  for column in 0..6 {
+    expect all_lines_for("ask a {column} {row}", edit asked) == match words[3 + column] {
+      "land" => "refused ask a on-land\n"
+      "unreachable" => "unreachable a 1\n"
+      else => "arrival a 1 {words[3 + column]}\n"
+    }
+  }
 }
