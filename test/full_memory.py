@@ -4,7 +4,7 @@ import contextlib
 import itertools
 from collections import Counter
 
-from harness import Console, run
+from harness import Console, peak_mib, run
 
 QUOTA = 100_000
 ZONE_QUOTA = 10_000
@@ -30,11 +30,6 @@ def admit_until_full(stack, grid):
 def watch(number, column, row):
     # This shape lies across the most tiles of the server's index.
     return f"watch {number:064} {column + 15} {row} {column + 114} {row}\n"
-
-
-def peak_mib(server):
-    with open(f"/proc/{server.pid}/status") as status:
-        return next(int(line.split()[1]) >> 10 for line in status if line.startswith("VmHWM"))
 
 
 def lets_every_drill_reach_all_of_its_limits_at_once(server, side, zones):

@@ -1,4 +1,4 @@
-"""What the scripts share: the largest grid, a console, and a way to run the built server."""
+"""What the scripts share: grids, a console, and a way to run the built server."""
 import os
 import socket
 import subprocess
@@ -7,6 +7,8 @@ import time
 SIDE = 2048
 LAST = SIDE - 1
 PORT = int(os.environ["PORT"])
+
+COAST = "grid 6 3 10000\n4000 4000 1000 100 0 0\n4000 4000 1000 0 0 0\n4000 2000 100 0 50 0\n"
 
 # A deep ocean. Its last cell is a lake, which only touches the sea between two corners of land.
 ROWS = [[4000] * SIDE] * (SIDE - 2) + [[4000] * LAST + [0], [4000] * (LAST - 1) + [0, 4000]]
@@ -51,6 +53,11 @@ class Console:
         for line in lines:
             received = self.receive()
             assert received == line, f"expected {line!r}, received {received!r}"
+
+
+def peak_mib(server):
+    with open(f"/proc/{server.pid}/status") as status:
+        return next(int(line.split()[1]) >> 10 for line in status if line.startswith("VmHWM"))
 
 
 def run(memory, checks, *arguments):

@@ -108,6 +108,8 @@ FLOODS = [
     (OCEAN, "status\n" * 100),
     (OCEAN, "watch sea 0 0 999 999\n"),
     (OCEAN, "source 0 0 0 0\n" + f"watch cape 1048 1048 {LAST} {LAST}\nunwatch cape\n" * 10),
+    (OCEAN, f"source 0 0 0 0\ntimes {LAST}\n"),
+    (OCEAN, f"source 0 0 {LAST} 0\n" + "times 0\n" * 1000),
 ]
 
 if __name__ == "__main__":

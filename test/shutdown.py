@@ -2,7 +2,7 @@
 """Sends the built server SIGTERM while its drills are calculating."""
 import time
 
-from harness import LAST, OCEAN, Console, run
+from harness import LAST, OCEAN, SIDE, Console, run
 
 
 def gives_no_answer_for_a_calculation_that_shutdown_cuts_short(server):
@@ -35,6 +35,16 @@ def forecasts_for_waiting_zones_before_it_shuts_down(server):
         server.terminate()
         assert console.receive().startswith("landfall cape 1 ")
         console.expect("complete 1", "error the server is shutting down", "")
+    assert server.wait(30) == 0
+
+
+def sends_a_waiting_row_before_it_shuts_down(server):
+    with Console(OCEAN) as console:
+        console.send(f"source 0 0 0 0\ntimes {LAST}\nstatus\n")
+        console.expect("revision 1 0")
+        server.terminate()
+        assert console.receive().endswith(" 14609.649 land unreachable")
+        console.expect("status 1 0", "error the server is shutting down", "")
     assert server.wait(30) == 0
 
 
@@ -86,9 +96,23 @@ def tells_consoles_that_keep_sending_the_largest_zones(server):
     assert server.wait(30) == 0
 
 
+def sends_whole_rows_and_the_reason_when_shutdown_cuts_a_map_short(server):
+    with Console(OCEAN) as console:
+        console.send(f"source 0 0 {LAST} 0\n" + "times 0\n" * 500_000)
+        console.expect("revision 1 0")
+        server.terminate()
+        row = "times 0 1" + " 0.000" * SIDE
+        while (line := console.receive()) == row:
+            pass
+        assert line == "error the server is shutting down", line
+    assert server.wait(30) == 0
+
+
 if __name__ == "__main__":
     run("1G", [answers_open_queries_before_it_shuts_down])
     run("1G", [forecasts_for_waiting_zones_before_it_shuts_down])
+    run("1G", [sends_a_waiting_row_before_it_shuts_down])
+    run("1G", [sends_whole_rows_and_the_reason_when_shutdown_cuts_a_map_short])
     run("1G", [gives_no_answer_for_a_calculation_that_shutdown_cuts_short])
     run("8G", [tells_every_console_on_a_crowded_core_whatever_it_was_doing])
     run("8G", [tells_consoles_that_keep_sending_the_largest_zones])

@@ -2,9 +2,8 @@
 """Watches zones on the built server, over real sockets and at the largest sizes that it allows."""
 import socket
 
-from harness import LAST, SIDE, Console, ocean_with_land, run
+from harness import COAST, LAST, SIDE, Console, ocean_with_land, run
 
-COAST = "grid 6 3 10000\n4000 4000 1000 100 0 0\n4000 4000 1000 0 0 0\n4000 2000 100 0 50 0\n"
 TWO_ISLANDS = ocean_with_land([(2, 0), (LAST, LAST)])
 WATCH_BOTH = f"watch near 2 0 2 0\nwatch far {LAST} {LAST} {LAST} {LAST}\n"
 

@@ -1,0 +1,66 @@
+#!/usr/bin/env python3
+"""Reads maps from the built server, over real sockets and at the largest sizes that it allows."""
+import socket
+
+from harness import COAST, LAST, OCEAN, SIDE, Console, peak_mib, run
+
+EVERY_ROW = "".join(f"times {row}\n" for row in range(SIDE))
+
+
+def ocean_row(row):
+    """The line for a row of the ocean, from a first source at 0 0."""
+    micros = (abs(x - row) * 5_048_187 + min(x, row) * 7_139_146 for x in range(SIDE))
+    words = ["%d.%03d" % divmod(time // 1000, 1000) for time in micros]
+    if row == LAST - 1:
+        words[-1] = "land"
+    if row == LAST:
+        words[-2:] = ["land", "unreachable"]
+    return f"times {row} 1 " + " ".join(words)
+
+
+def sends_a_row_after_the_console_stops_sending(_server):
+    with Console(COAST) as console:
+        console.send("ask cape 3 0\nsource 0 0 1 2\n")
+        console.expect("revision 1 1", "arrival cape 1 285.842")
+        console.send("times 0\n")
+        console.socket.shutdown(socket.SHUT_WR)
+        console.expect("times 0 1 0.000 0.000 75.722 285.842 land land", "")
+
+
+def sends_the_largest_map_without_holding_it_in_memory(server):
+    with Console(OCEAN) as console:
+        console.send(f"ask lake {LAST} {LAST}\nsource 0 0 0 0\n")
+        console.expect("revision 1 1", "unreachable lake 1")
+        before = peak_mib(server)
+        console.send(EVERY_ROW)
+        lines = [console.receive() for _ in range(SIDE)]
+        assert peak_mib(server) - before < 5, f"{before} MiB, and then {peak_mib(server)}"
+
+    assert lines[0].startswith("times 0 1 0.000 5.048 ") and lines[0].endswith(" 10333.638")
+    assert lines[-1].startswith("times 2047 1 10333.638 ")
+    assert lines[-1].endswith(" 14609.649 land unreachable")
+    for row, line in enumerate(lines):
+        assert line == ocean_row(row), row
+
+
+def calculates_a_whole_map_after_the_console_stops_sending(_server):
+    with Console(OCEAN) as console:
+        console.send("source 0 0 0 0\n" + EVERY_ROW + "status\n")
+        console.socket.shutdown(socket.SHUT_WR)
+        console.expect("revision 1 0", *map(ocean_row, range(SIDE)), "status 1 0", "")
+
+
+def takes_16_mib_of_commands_behind_a_row_that_waits(_server):
+    count = (16 << 20) // 256 - 1
+    with Console(OCEAN, buffer_size=32 << 10) as console:
+        console.send(f"source 0 0 0 0\ntimes {LAST}\n" + ("status".ljust(255) + "\n") * count)
+        console.expect("revision 1 0", ocean_row(LAST), *["status 1 0"] * count)
+
+
+if __name__ == "__main__":
+    run("1G", [
+        sends_a_row_after_the_console_stops_sending,
+        sends_the_largest_map_without_holding_it_in_memory,
+        calculates_a_whole_map_after_the_console_stops_sending,
+        takes_16_mib_of_commands_behind_a_row_that_waits,
+    ])
