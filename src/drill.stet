@@ -127,6 +127,13 @@ pub spec fn Drill.stands_by_times(self, times: Times) -> Bool {
     and are_right(@grid, @sources[@revision - 1], times.row, times.readings)
 }
 
+// A map never contradicts the answer to a query.
+pub proof fn times_agree_with_answers(drill: Drill, times: Times, answer: Answer) {
+  require drill.stands_by_times(times), drill.stands_by(answer), answer.cell.row == times.row
+  claim times.revision == answer.revision
+  claim times.readings[answer.cell.column] == :water(answer.outcome)
+}
+
 spec fn is_at(cell: Cell, position: Position) -> Bool {
   cell.column == position.column and cell.row == position.row
 }
