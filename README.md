@@ -3,7 +3,8 @@
 A tsunami drill server. A console sends a depth grid, a source area and coastal queries over one TCP
 connection. The queries share one wavefront, and each is answered as soon as the front reaches it,
 before the rest of the ocean is calculated. A revised source moves the open queries to a new
-calculation. A console can also watch stretches of coast, which get a forecast for every revision.
+calculation. A console can also watch stretches of coast, which get a forecast for every revision,
+and read the travel times row by row, to draw a map.
 
 ## Running it
 
@@ -52,6 +53,7 @@ square. A depth is in meters below sea level, so **0 or less is land**. Columns 
 | `ask NAME COLUMN ROW` | One answer, once it's known: `arrival NAME REVISION SECONDS` or `unreachable NAME REVISION`. Until then the query is open. |
 | `watch NAME COLUMN ROW COLUMN ROW` | `watching NAME`. The rectangle with those opposite corners becomes a [zone](#zones). |
 | `unwatch NAME` | `unwatched NAME`. The zone gets no more forecasts, its name and quota are freed, and its history is forgotten. |
+| `times ROW` | `times ROW REVISION` and a word for each cell of that row of the [map](#maps). |
 | `status` | `status REVISION OPEN`. The revision is 0 before the first source. OPEN counts only queries. |
 
 - SECONDS is the travel time from the source. `unreachable` means that no water leads there, and
@@ -62,7 +64,7 @@ square. A depth is in meters below sea level, so **0 or less is land**. Columns 
   `off-grid`, `on-land` (the query's cell, or the whole source) or `too-many` (open queries).
 - `error REASON` ends the connection, as after a line that can't be read. Open queries and waiting
   zones then get no answer, which doesn't mean that they're safe.
-- A console that closes its sending side still gets its answers and forecasts.
+- A console that closes its sending side still gets its answers, forecasts and times.
 
 The wave moves at √(9.81 × depth) meters a second, from a cell to any of the eight around it. It may
 round one corner of land, but not pass between two. Since it has only eight directions, a time in
@@ -92,6 +94,21 @@ forecast:
 - `refused watch NAME WHY` and `refused unwatch NAME unknown` change nothing. WHY is the first that
   applies of `off-grid`, `name-taken`, `too-many` (zones or their cells) and `no-shore`.
 
+### Maps
+
+A `times` line names the latest revision, and its words start at column 0. Each is `land`, the cell's
+SECONDS, or `unreachable` if no water leads there. After the drill above, `times 2` gets:
+
+    times 2 1 50.481 86.177 281.510 land unreachable
+
+- **If the row isn't calculated yet, the reply waits** while the wave runs on. For a row with
+  unreachable water, that's until the wave has nowhere left to go. Answers and forecasts keep coming.
+- The reply comes in order with the others, so the commands behind it wait too. Send an urgent `ask`
+  or `source` before a map, and not after it.
+- It isn't a query. OPEN doesn't count it, it uses no quota, and `complete` doesn't wait for it. A
+  console may send one for every row in one go.
+- `refused times WHY` changes nothing. WHY is `off-grid`, or else `no-source` before the first source.
+
 ### Limits
 
 | Limit | |
@@ -117,8 +134,8 @@ The wave:
   the nanosecond, so deeper water is never slower.
 - An arrival time is exactly that of the quickest route.
 - A location is called unreachable only if no route leads there, however little has been calculated.
-- A calculation ends with no query open and no zone waiting, unless it gets a new source. It takes at
-  most ten steps for each cell, and one for each query or zone.
+- A calculation ends with no query open and no zone or `times` waiting, unless it gets a new source.
+  It takes at most ten steps for each cell, and one for each query, zone or `times`.
 
 Queries and sources:
 
@@ -142,6 +159,16 @@ Zones:
 - A `watch` or an `unwatch` is refused just when one of its reasons applies, and the reply names the
   first. Neither changes the queries, the wave or another zone.
 
+Maps:
+
+- A `times` line has the row that was asked for, the latest revision and a word for every cell. It
+  says `land` just for land, and for water what `ask` would.
+- A row gets its line as soon as all of it is calculated, and no sooner. It gets just one, and no later
+  command is run before then.
+- A `times` changes no query or zone. While it waits, they're answered under the rules above, so none
+  is lost or repeated.
+- It's refused just when one of its two reasons applies, and the reply names the first.
+
 The lines:
 
 - A `grid` line, a row or a command parses just when it has the form and the values that are allowed
@@ -149,7 +176,8 @@ The lines:
 - A reply says what its command did. An answer has one line for each of its queries, with the time
   rounded down to the millisecond. A forecast has one line, and any `complete` comes straight after.
 - The server works in turns, of some commands and then some steps. Each turn hands all of its replies,
-  answers and forecasts to the connection, once and in order. It takes a step if there's one to take.
+  answers, forecasts and times to the connection, once and in order. It takes a step if there's one to
+  take.
 
 No index or arithmetic in this project's code can fail. That leaves out two things, which are checked
 at run time and would end just that connection: the count of revisions, and that the memory limit is
@@ -159,11 +187,11 @@ The proofs stop at the calls that read a line from the connection and write byte
 on Stet's library for those, for words and numbers, and for which characters are printable. They
 don't show that the connection stays open, or that turns keep coming. So these are only tested:
 
-- That a console gets its answers and forecasts. Small random drills are sent through the whole
+- That a console gets its answers, forecasts and times. Small random drills are sent through the whole
   server on a simulated network, and what comes back is compared with a separate model.
 - That the nearest shores are answered first, and that a turn doesn't wait for input while the wave
   has work.
 - That commands are served in mid-calculation, and that other consoles get their share of the core.
 - The `ready` and `error` lines, that the quota of open queries is 100,000, the limits on a line's
   length, on silence and on memory, and shutting down. The scripts in test/, which need Linux, run
-  the built server with the largest grid, full quotas, a crowded core and full memory.
+  the built server with the largest grid and map, full quotas, a crowded core and full memory.
