@@ -88,9 +88,9 @@ forecast:
   `new` if there was no such forecast, or it was `no-landfall`.
 - A zone whose shore has been reached gets its forecast straight after `watching`. One that's still
   waiting at a revision gets none for the old one.
-- `complete REVISION` follows straight after the forecast or `unwatched` that leaves no zone waiting,
-  though never before the first source. It doesn't wait for open queries. A zone that's added later
-  can bring another for the same revision.
+- `complete REVISION` follows straight after the last waiting zone's forecast or `unwatched`, though
+  never before the first source. It doesn't wait for open queries. A zone that's added later can bring
+  another for the same revision.
 - `refused watch NAME WHY` and `refused unwatch NAME unknown` change nothing. WHY is the first that
   applies of `off-grid`, `name-taken`, `too-many` (zones or their cells) and `no-shore`.
 
@@ -123,13 +123,15 @@ SECONDS, or `unreachable` if no water leads there. After the drill above, `times
 
 ## What's proved, and what's tested
 
-These are proved for every grid, and for any order of commands and calculation. src/routes.stet
-defines a route, its time and a shore, and src/lines.stet defines what each line means.
+These are proved for every grid, and for any order of commands and calculation. A *route* goes through
+the water from a cell to one of the eight around it, and so on, so a real wave can be sooner than the
+quickest one. A *step* is one small piece of the calculation, which reaches one cell at most. The exact
+terms are in src/routes.stet and src/lines.stet.
 
 The wave:
 
 - It never crosses land, nor passes between two corners of it. No route gets through a straight or
-  diagonal wall that's one cell thick.
+  diagonal wall across the grid, even one that's a single cell thick.
 - A depth of 0 or less is land. In water, a meter takes 1 / √(9.81 × depth) seconds, rounded down to
   the nanosecond, so deeper water is never slower.
 - An arrival time is exactly that of the quickest route.
@@ -141,7 +143,7 @@ Queries and sources:
 
 - Every answer names the latest revision, and is right for that revision's source.
 - A query stays open until it's answered, and is then closed. A revision loses none and repeats none.
-- A query is answered in the step that reaches its cell, and a step reaches one cell at most.
+- A query is answered in the step that reaches its cell.
 - A query on land is refused, so it's never called unreachable. A query or a source is refused just
   when one of the protocol's three reasons applies, and the reply names it. A refusal changes nothing.
 
@@ -152,8 +154,8 @@ Zones:
 - `no-landfall` comes only when the wave has nowhere left to go, and no route leads to that shore.
 - A zone gets a forecast only while it waits, and then stops waiting until the next revision. It gets
   it in the step that first reaches its shore, or with `watching` if that's past.
-- At `complete`, every watched zone has had just one forecast for that revision. It comes just when a
-  forecast or an `unwatch` leaves none waiting, and there's a source.
+- At `complete`, every watched zone has had just one forecast for that revision. It comes just when the
+  last waiting zone gets its forecast or is unwatched, and never before the first source.
 - CHANGE is the difference between the printed times of this forecast and the zone's last. A revision
   keeps that history, and a zone that's watched anew has none.
 - A `watch` or an `unwatch` is refused just when one of its reasons applies, and the reply names the
@@ -163,8 +165,8 @@ Maps:
 
 - A `times` line has the row that was asked for, the latest revision and a word for every cell. It
   says `land` just for land, and for water what `ask` would.
-- A row gets its line as soon as all of it is calculated, and no sooner. It gets just one, and no later
-  command is run before then.
+- An accepted `times` gets one line, once its whole row is calculated and before the wave goes any
+  further. No later command is run until then.
 - A `times` changes no query or zone. While it waits, they're answered under the rules above, so none
   is lost or repeated.
 - It's refused just when one of its two reasons applies, and the reply names the first.
@@ -182,6 +184,11 @@ The lines:
 No index or arithmetic in this project's code can fail. That leaves out two things, which are checked
 at run time and would end just that connection: the count of revisions, and that the memory limit is
 a valid size.
+
+**The proofs cover the order of events, and not how long they take.** A command counts from when the
+server runs it. So while a `source` waits behind a `times`, open queries are still answered for the
+old revision. The wave also stands still while a console is slow to read, so on a slow link a map can
+delay even the answers and forecasts that were asked for before it.
 
 The proofs stop at the calls that read a line from the connection and write bytes to it. They rely
 on Stet's library for those, for words and numbers, and for which characters are printable. They
