@@ -45,3 +45,47 @@ Each uses the grid of the ticket's case 6. "The map" is `times 0` to `times 2047
 The owner has already accepted two other gaps that were tried, and they're as described: a time in
 open water can be late (8.24% at 100 columns and 41 rows from the source), and a bad line, even a blank
 one, ends the drill with its open queries.
+
+## 2027-01-07, a second look
+
+**No bug found.** This looked where the review above didn't. Its three questions are still open, and
+there are two more below.
+
+### What was tried
+All of it was on the built server, over real sockets, and most of it on four cores.
+
+- The time limits, on the real clock. Queries that got no reply for nearly 12 minutes, with every packet
+  ending in mid-line. Long silences before and after a split line. A grid that took nine minutes, and
+  one that would have taken eleven, which got `error timed out`. A server that was frozen for 70 s.
+- The end of a connection. Consoles that read at 10 KB/s got all 4.6 MB of their rows after a
+  half-close, and the `error` line too after a bad command.
+- Leaks. After 24,000 drills that ended in seven ways, by a close or a reset, the server held 7 MiB and
+  admitted as many drills as at first. It also did beside 80 rejected consoles that stayed connected.
+- A full server with every drill at all of its limits, on grids of just over a power of two cells, where
+  a growing list wastes most. It stayed under half of its memory. An address that was waiting for room
+  didn't hold up another, and room that was freed went to a waiting grid.
+- Crowds: 50 of the largest drills at once, 5,000 small ones, 8,000 silent connections, and a newcomer
+  beside 40 busy drills.
+- 300 drills of 6,000 commands, on strips 4,096 cells long and on rugged coasts, against a separate
+  model. Commands arrived in mid-calculation. Every answer, forecast, `complete` and row agreed.
+- 17 s of calculating with no pause for input, and unwatching 10,000 zones of one coast (2 s).
+- Names in Japanese, Thai, Sinhala and Persian, with their joiners. Numbers like `1_0` and `0x1`.
+- SIGINT, and SIGTERM beside a console that had stopped reading and a grid that was waiting for room.
+  The others were all told why. Also IPv6, port 0, a second copy on one port, and odd `STET_MEMORY`s.
+
+### For the owner to decide
+Both follow from the rule that a console is disconnected if it leaves output unread for a minute, which
+NOTES.md gives. So neither is counted as a bug. Each ends in a reset, with no `error` line.
+
+1. **On a slow link, a console can't send its 16 MiB before it reads.** On the grid of the ticket's
+   case 1, send `source 0 0 0 0` and then 150,000 lines of `ask NAME 3 0`, with names of 64 bytes. That's
+   11 MB. Read only after sending. At 10 Mbit/s every query is answered. At 1 Mbit/s the console is
+   reset after 63 s and 7.9 MB, while it's still sending, and gets only 1,500 answers. README.md says
+   that a console needn't wait for a reply before it sends more, and its limits leave out this minute.
+   Should the minute start only when the console stops sending, or should README.md give it?
+2. **A console that's still reading, but very slowly, counts as not reading.** On the grid of case 6,
+   send `source 0 0 0 0` and the map. A console that read steadily at 1 KB/s was reset in mid-row after
+   130 s. So was one that read 20 MB quickly and then 5 KB/s, after 333 s and 1,208 whole rows, though
+   it never paused for more than a quarter of a second. At 20 KB/s one was still being served after
+   11 minutes. The server library sees a console's progress only in large steps. Should README.md give
+   a lowest speed?
