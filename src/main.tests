@@ -568,3 +568,20 @@ test "consoles that read times at once each get their own wave's" {
     }
   })
 }
+
+// The channel, turned so that its map has the most rows that there can be.
+fn tall_channel() -> Text { "grid 1 4096 1000\n{"4000\n".repeat(4094)}0\n4000\n" }
+
+test "a row follows the answers and forecasts that were asked for before it" {
+  with_server(() => {
+    _ = send("a", tall_channel() + "watch end 0 4094 0 4094\nask far 0 4000\n")
+    expect send("a", "source 0 0 0 0\ntimes 1\nstatus\n").lines() == [
+      "revision 1 1",
+      "arrival far 1 20192.748",
+      "landfall end 1 20662.229 0 4093 new",
+      "complete 1",
+      "times 1 1 5.048",
+      "status 1 0",
+    ]
+  })
+}

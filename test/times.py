@@ -1,5 +1,6 @@
 #!/usr/bin/env python3
 """Reads maps from the built server, over real sockets and at the largest sizes that it allows."""
+import functools
 import socket
 
 from harness import COAST, LAST, OCEAN, SIDE, Console, peak_mib, run
@@ -7,6 +8,7 @@ from harness import COAST, LAST, OCEAN, SIDE, Console, peak_mib, run
 EVERY_ROW = "".join(f"times {row}\n" for row in range(SIDE))
 
 
+@functools.cache
 def ocean_row(row):
     """The line for a row of the ocean, from a first source at 0 0."""
     micros = (abs(x - row) * 5_048_187 + min(x, row) * 7_139_146 for x in range(SIDE))
@@ -57,10 +59,28 @@ def takes_16_mib_of_commands_behind_a_row_that_waits(_server):
         console.expect("revision 1 0", ocean_row(LAST), *["status 1 0"] * count)
 
 
+def sends_warnings_before_the_map_that_was_asked_for_after_them(_server):
+    with Console(OCEAN) as console:
+        console.send("watch cape 2047 2046 2047 2046\nask far 2000 2000\nsource 0 0 0 0\n" + EVERY_ROW)
+        console.expect("watching cape", "revision 1 1", "arrival far 1 14278.292")
+        console.expect("landfall cape 1 14606.692 2046 2046 new", "complete 1")
+        console.expect(*map(ocean_row, range(SIDE)))
+
+
+def holds_a_calculated_row_until_an_earlier_query_is_answered(_server):
+    with Console(OCEAN) as console:
+        console.send("source 0 0 0 0\ntimes 0\n")
+        console.expect("revision 1 0", ocean_row(0))
+        console.send("ask lake 2047 2047\ntimes 0\nstatus\n")
+        console.expect("unreachable lake 1", ocean_row(0), "status 1 0")
+
+
 if __name__ == "__main__":
     run("1G", [
         sends_a_row_after_the_console_stops_sending,
         sends_the_largest_map_without_holding_it_in_memory,
         calculates_a_whole_map_after_the_console_stops_sending,
         takes_16_mib_of_commands_behind_a_row_that_waits,
+        sends_warnings_before_the_map_that_was_asked_for_after_them,
+        holds_a_calculated_row_until_an_earlier_query_is_answered,
     ])
