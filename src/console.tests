@@ -15,9 +15,9 @@ pub type Action =
   | times(Place)
   | status
 
-// A line that's owed at once. If it ends in a count of open queries, `asked` is how many had been
-// accepted by then. If it accepts a zone, `shore` is that zone's. If it goes on with a word for
-// each cell, `row` is theirs.
+// A command's reply. If it's a row, or ends in a count of open queries, `asked` is how many had
+// been accepted by then. If it accepts a zone, `shore` is that zone's. If it goes on with a word
+// for each cell, `row` is theirs.
 type Reply { start: Text, asked: Int? = none, shore: Set<(Int, Int)> = Set(), row: Int? = none }
 
 // `last_millis` is the time in its last forecast, if that had one.
@@ -134,7 +134,7 @@ fn Script.read_times(edit self, row: Int) {
     } else if @times.is_empty() {
       Reply { start: "refused times no-source" }
     } else {
-      Reply { start: "times {row} {@times.size}", row }
+      Reply { start: "times {row} {@times.size}", asked: @queries.size, row }
     }
   )
 }
@@ -166,6 +166,7 @@ pub fn Script.check(self, output: Str) {
       if row is some(y) {
         expect line == "{start} {words[3..].join(" ")}"
         @check_row(y, revision, words[3..])
+        expect asked == answered.size and not was_waiting
       } else {
         expect line == if asked is some(count) { "{start} {count - answered.size}" } else { start }
       }

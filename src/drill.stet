@@ -119,9 +119,11 @@ spec fn Drill.stands_by_bulletin(self, bulletin: Bulletin) -> Bool {
 }
 
 // It's a whole row, which has been calculated. It names the latest revision, and is right for that
-// revision's source.
+// revision's source. No query or zone is left waiting behind it.
 pub spec fn Drill.stands_by_times(self, times: Times) -> Bool {
   1 <= times.revision == @revision
+    and (every cell: Cell { @waiting_at(cell).size == 0 })
+    and (every name: Text { not @zones.is_waiting(name) })
     and @has_calculated_row(times.row)
     and times.readings.size == @grid.shape.columns
     and are_right(@grid, @sources[@revision - 1], times.row, times.readings)
