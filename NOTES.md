@@ -23,6 +23,7 @@
 13. A time in a `times` line is the one that `ask` gives for that cell, in the revision that the line
     names.
 14. Reading times loses no answer or forecast, and repeats none.
+15. No row goes ahead of an answer or forecast that was asked for before it.
 
 ## Other rules that a user would notice
 - A connection has one grid. Another grid needs another connection.
@@ -36,8 +37,6 @@
 - When the wave reaches a cell, its queries are answered before its zones get their forecasts.
 - Once the wave has nowhere left to go, the waiting zones get `no-landfall` before the open queries
   get `unreachable`. A zone that's watched after that gets its forecast straight after `watching`.
-- A `times` that waited is sent after the answers and forecasts at the last cell that it waited for.
-  If it waited for the wave to end, it's after every `no-landfall` and `unreachable` line.
 - Unwatching the last zone brings `complete` if it was waiting, though no zone is then left.
 - Times are rounded down: a meter's to the nanosecond, each step's to the microsecond and an answer's
   to the millisecond.

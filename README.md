@@ -101,8 +101,9 @@ SECONDS, or `unreachable` if no water leads there. After the drill above, `times
 
     times 2 1 50.481 86.177 281.510 land unreachable
 
-- **If the row isn't calculated yet, the reply waits** while the wave runs on. For a row with
-  unreachable water, that's until the wave has nowhere left to go. Answers and forecasts keep coming.
+- **A row is sent only once it's calculated, no query is open and no zone is waiting.** So it follows
+  the answers, forecasts and `complete` for everything that was asked before it. The wave runs on
+  meanwhile. For a row with unreachable water, that's until it has nowhere left to go.
 - The reply comes in order with the others, so the commands behind it wait too. Send an urgent `ask`
   or `source` before a map, and not after it.
 - It isn't a query. OPEN doesn't count it, it uses no quota, and `complete` doesn't wait for it. A
@@ -165,8 +166,9 @@ Maps:
 
 - A `times` line has the row that was asked for, the latest revision and a word for every cell. It
   says `land` just for land, and for water what `ask` would.
-- An accepted `times` gets one line, once its whole row is calculated and before the wave goes any
-  further. No later command is run until then.
+- No row is sent while a query is open or a zone is waiting.
+- An accepted `times` gets one line, once its whole row is calculated and nothing else waits, and
+  before the wave goes any further. No later command is run until then.
 - A `times` changes no query or zone. While it waits, they're answered under the rules above, so none
   is lost or repeated.
 - It's refused just when one of its two reasons applies, and the reply names the first.

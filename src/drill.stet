@@ -187,7 +187,12 @@ pub spec fn Drill.times_refusal(self, row: Int) -> Refusal? {
   if @revision == 0 { :no_source } else { none }
 }
 
-pub spec fn Drill.has_calculated_row(self, row: Int) -> Bool {
+// A row is sent once it's calculated, no query is open and no zone is waiting.
+pub spec fn Drill.is_row_due(self, row: Int) -> Bool {
+  @has_calculated_row(row) and @open_count == 0 and not @zones.has_waiting()
+}
+
+spec fn Drill.has_calculated_row(self, row: Int) -> Bool {
   @wave is some(wave) and every cell: Cell {
     if cell.row == row { not wave.is_uncalculated(cell) }
   }
@@ -381,12 +386,13 @@ pub fn Drill.unwatch(edit self, name: Str) -> Bulletin fails Refusal {
   Bulletin { completed: if is_complete { @revision } else { none } }
 }
 
-// Returns the row if it has been calculated. Otherwise it's owed until `advance` returns it.
+// Returns the row if it has been calculated and no warning has to go first. Otherwise it's owed
+// until `advance` returns it.
 pub fn Drill.read_times(edit self, row: Int) -> Times? fails Refusal {
   proved require not @owes_times()
   claim if (old self).times_refusal(row) is some(why) { fails why } else { succeeds }
   claim if fails or result is not none { identical(self, old self) }
-  claim if succeeds { (result is not none) == (old self).has_calculated_row(row) }
+  claim if succeeds { (result is not none) == (old self).is_row_due(row) }
   claim if succeeds and result is some(times) { times.row == row and @stands_by_times(times) }
   claim if succeeds and result is none { @has_started_row(old self, row) }
 
@@ -394,12 +400,15 @@ pub fn Drill.read_times(edit self, row: Int) -> Times? fails Refusal {
   wave = @wave else fail Refusal.no_source
   var times = Times { row: start.row, revision: @revision }
   wave.read_row(times.row, edit times.readings)
-  if times.readings.size == @grid.shape.columns { return times }
+  if times.readings.size == @grid.shape.columns and not @owes_warnings() { return times }
   @partial_times = times
   none
 }
 
 pub fn Drill.owes_times(self) -> Bool { @partial_times is not none }
+
+// A warning is a query's answer or a zone's forecast.
+fn Drill.owes_warnings(self) -> Bool { not @open.is_empty() or @zones.has_waiting() }
 
 fn locate(grid: Grid, position: Position) -> Cell fails Refusal {
   grid.cell_at(position.column, position.row) else fail Refusal.off_grid
@@ -410,7 +419,7 @@ fn locate(grid: Grid, position: Position) -> Cell fails Refusal {
 pub fn Drill.has_work(self) -> Bool {
   claim result == (@revision > 0 and (@open_count > 0 or @zones.has_waiting() or @owes_times()))
 
-  @wave is not none and (not @open.is_empty() or @zones.has_waiting() or @owes_times())
+  @wave is not none and (@owes_warnings() or @owes_times())
 }
 
 // A limit on the calls of `advance` until nothing waits, unless there's a new source.
@@ -452,27 +461,27 @@ pub fn Drill.advance(edit self) -> Progress {
   claim (result.bulletin.completed is not none)
     == ((old @zones).has_waiting() and not @zones.has_waiting())
 
-  // A row is owed until it's returned, and the wave goes no further while it's ready.
+  // A row is owed until it's returned, and the wave goes no further once it's due.
   claim if result.times is some(times) {
     @stands_by_times(times) and (old @partial_times)?.row == times.row and not @owes_times()
   } else {
     @partial_times?.row == (old @partial_times)?.row
   }
 
-  claim if (old @partial_times) is some(times) and (old self).has_calculated_row(times.row) {
+  claim if (old @partial_times) is some(times) and (old self).is_row_due(times.row) {
     Wave.advance never called
   }
 
   var progress = Progress {}
   if not @has_work() { return progress }
+  owes_warnings = @owes_warnings()
   edit wave = @wave else return progress
   if wave.is_finished() and @zones.has_waiting() {
     forecasts = @zones.issue(@zones.by_name.keys(), @revision, :nowhere)
     return Progress { bulletin: @bulletin_of(forecasts) }
   }
 
-  // Once the wave has ended, the open queries go first.
-  if edit @partial_times is some(times) and (@open.is_empty() or not wave.is_finished()) {
+  if not owes_warnings and edit @partial_times is some(times) {
     wave.read_row(times.row, edit times.readings)
     if times.readings.size == @grid.shape.columns {
       return Progress { times: @partial_times.take() }

@@ -220,7 +220,7 @@ pub spec fn carries_out(command: Command, before: Drill, after: Drill, reply: [u
     }
     :times(row) => if before.times_refusal(row) is some(why) {
       identical(after, before) and reply == "refused times " + refusal_text(why) + "\n"
-    } else if before.has_calculated_row(row) {
+    } else if before.is_row_due(row) {
       identical(after, before) and any times: Times {
         times.row == row and before.stands_by_times(times) and reply == times_text(times)
       }
