@@ -585,3 +585,20 @@ test "a row follows the answers and forecasts that were asked for before it" {
     ]
   })
 }
+
+test "a source behind a row cuts it short, and takes over the open query" {
+  with_server(() => {
+    _ = send("a", channel() + "ask far 4000 0\n")
+    expect send("a", "times 0\nsource 0 0 0 0\ntimes 0\ntimes 1\nstatus\nsource 3999 0 3999 0\n")
+        .lines()
+      == [
+        "refused times no-source",
+        "revision 1 1",
+        "refused times revised",
+        "refused times off-grid",
+        "status 1 1",
+        "revision 2 1",
+        "arrival far 2 5.048",
+      ]
+  })
+}

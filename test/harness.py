@@ -54,6 +54,14 @@ class Console:
             received = self.receive()
             assert received == line, f"expected {line!r}, received {received!r}"
 
+    def read_slowly(self, bytes_per_second, seconds):
+        """Returns what's read at a steady speed, which may end in mid-line."""
+        pieces, started = [], time.monotonic()
+        for tick in range(seconds * 10):
+            time.sleep(max(started + tick / 10 - time.monotonic(), 0))
+            pieces.append(self.lines.read(bytes_per_second // 10))
+        return "".join(pieces)
+
 
 def peak_mib(server):
     with open(f"/proc/{server.pid}/status") as status:

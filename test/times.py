@@ -2,17 +2,19 @@
 """Reads maps from the built server, over real sockets and at the largest sizes that it allows."""
 import functools
 import socket
+import time
 
 from harness import COAST, LAST, OCEAN, SIDE, Console, peak_mib, run
 
 EVERY_ROW = "".join(f"times {row}\n" for row in range(SIDE))
+TEN_MBIT = 1_250_000  # bytes a second
 
 
 @functools.cache
 def ocean_row(row):
     """The line for a row of the ocean, from a first source at 0 0."""
     micros = (abs(x - row) * 5_048_187 + min(x, row) * 7_139_146 for x in range(SIDE))
-    words = ["%d.%03d" % divmod(time // 1000, 1000) for time in micros]
+    words = ["%d.%03d" % divmod(each // 1000, 1000) for each in micros]
     if row == LAST - 1:
         words[-1] = "land"
     if row == LAST:
@@ -75,6 +77,45 @@ def holds_a_calculated_row_until_an_earlier_query_is_answered(_server):
         console.expect("unreachable lake 1", ocean_row(0), "status 1 0")
 
 
+def answers_from_a_revised_source_that_was_sent_behind_a_row(_server):
+    with Console(OCEAN) as console:
+        console.send("ask far 2000 2000\nsource 0 0 0 0\n")
+        console.expect("revision 1 1")
+        console.send("times 2047\ntimes 2048\nstatus\nsource 1990 1990 1990 1990\ntimes 1990\n")
+        console.expect("refused times revised", "refused times off-grid", "status 1 1")
+        console.expect("revision 2 1", "arrival far 2 71.391")
+        row = console.receive()
+        assert row.startswith("times 1990 2 10045.892 10040.843 ") and len(row.split()) == 3 + SIDE
+
+
+def cuts_a_map_short_on_a_slow_link(_server):
+    with Console(OCEAN) as console:
+        console.send("source 0 0 0 0\n" + EVERY_ROW)
+        output = console.read_slowly(TEN_MBIT, 2)
+        console.send("source 1990 1990 1990 1990\n")
+        console.socket.shutdown(socket.SHUT_WR)
+        sent = time.monotonic()
+        while more := console.read_slowly(TEN_MBIT, 1):
+            output += more
+            assert time.monotonic() - sent < 10, "the revision is late"
+
+    first, *replies, last = output.splitlines()
+    count = replies.index("refused times revised")
+    assert (first, last) == ("revision 1 0", "revision 2 0")
+    assert replies == [*map(ocean_row, range(count)), *["refused times revised"] * (SIDE - count)]
+
+
+def cuts_nothing_for_a_source_that_is_refused_or_behind_a_bad_line(_server):
+    for rest, reply in [
+        ("source 2047 2046 2047 2046\n", "refused source on-land"),
+        ("oops\nsource 1990 1990 1990 1990\n", "error expected source COLUMN ROW"),
+    ]:
+        with Console(OCEAN) as console:
+            console.send("ask far 2000 2000\nsource 0 0 0 0\ntimes 2047\n" + rest)
+            console.expect("revision 1 1", "arrival far 1 14278.292", ocean_row(LAST))
+            assert console.receive().startswith(reply)
+
+
 if __name__ == "__main__":
     run("1G", [
         sends_a_row_after_the_console_stops_sending,
@@ -83,4 +124,7 @@ if __name__ == "__main__":
         takes_16_mib_of_commands_behind_a_row_that_waits,
         sends_warnings_before_the_map_that_was_asked_for_after_them,
         holds_a_calculated_row_until_an_earlier_query_is_answered,
+        answers_from_a_revised_source_that_was_sent_behind_a_row,
+        cuts_a_map_short_on_a_slow_link,
+        cuts_nothing_for_a_source_that_is_refused_or_behind_a_bad_line,
     ])
