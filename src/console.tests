@@ -16,9 +16,11 @@ pub type Action =
   | status
 
 // A command's reply. If it's a row, or ends in a count of open queries, `asked` is how many had
-// been accepted by then. If it accepts a zone, `shore` is that zone's. If it goes on with a word
-// for each cell, `row` is theirs.
-type Reply { start: Text, asked: Int? = none, shore: Set<(Int, Int)> = Set(), row: Int? = none }
+// been accepted by then. If it accepts a zone, `shore` is that zone's.
+type Reply { start: Text, asked: Int? = none, shore: Set<(Int, Int)> = Set(), row: Row? = none }
+
+// `end` is where the `times` line that asked for it ends in the input.
+type Row { number: Int, end: Int }
 
 // `last_millis` is the time in its last forecast, if that had one.
 type Zone { shore: Set<(Int, Int)>, is_waiting: Bool = true, last_millis: Int? = none }
@@ -34,6 +36,7 @@ pub type Script {
   queries: Map<Text, Query> = Map(),
   watched: Set<Text> = Set(),
   times: List<Map<(Int, Int), F64>> = [],  // What the model says of each revision.
+  source_ends: List<Int> = [],             // Where each accepted source's line ends in the input.
 }
 
 pub fn Script.new(depths: List<List<Int>>, width: Width, actions: [Action]) -> Script {
@@ -97,6 +100,7 @@ fn Script.source(edit self, a: (Int, Int), b: (Int, Int)) {
     @replies.push(Reply { start: "refused source on-land" })
   } else {
     @times.push(times)
+    @source_ends.push(@input.size)
     @replies.push(Reply { start: "revision {@times.size}", asked: @queries.size })
   }
 }
@@ -134,14 +138,23 @@ fn Script.read_times(edit self, row: Int) {
     } else if @times.is_empty() {
       Reply { start: "refused times no-source" }
     } else {
-      Reply { start: "times {row} {@times.size}", asked: @queries.size, row }
+      Reply {
+        start: "times {row} {@times.size}",
+        asked: @queries.size,
+        row: Row { number: row, end: @input.size },
+      }
     }
   )
 }
 
+// True if an accepted source was sent behind the `times`, with no pause between them.
+fn Script.is_cut_short(self, row: Row, pauses: [Int]) -> Bool {
+  @source_ends.any(end => end > row.end and not pauses.any(at => row.end <= at < end))
+}
+
 // Checks all that the server sent. Replies come in order, and answers and forecasts may come
-// between them.
-pub fn Script.check(self, output: Str) {
+// between them. `pauses` are the places in the input where the console waited for its replies.
+pub fn Script.check(self, output: Str, pauses: [Int]) {
   var answered = Set<Text>(), replied = 0, revision = 0
   var zones = Map<Text, Zone>(), is_complete_owed = false
   for line in output.lines() {
@@ -163,9 +176,11 @@ pub fn Script.check(self, output: Str) {
       }
     } else {
       Reply { start, asked, shore, row } = @replies[replied]
-      if row is some(y) {
+      if row is some(wanted) and @is_cut_short(wanted, pauses) {
+        expect line == "refused times revised"
+      } else if row is some(wanted) {
         expect line == "{start} {words[3..].join(" ")}"
-        @check_row(y, revision, words[3..])
+        @check_row(wanted.number, revision, words[3..])
         expect asked == answered.size and not was_waiting
       } else {
         expect line == if asked is some(count) { "{start} {count - answered.size}" } else { start }

@@ -116,7 +116,9 @@ test "whatever a console sends, and however it's split, what it reads agrees wit
 ) {
   script = Script(model.ocean(size.0, size.1, seabed, more), width, actions)
   at = Int(cut) % script.input.size
-  with_server(() => script.check(send("a", script.input[..at]) + send("a", script.input[at..])))
+  with_server(() => script.check(send("a", script.input[..at]) + send("a", script.input[at..]), [
+    at,
+  ]))
 }
 
 test "a revision in mid-calculation moves the open queries, and leaves the answered ones" {
@@ -600,5 +602,24 @@ test "a source behind a row cuts it short, and takes over the open query" {
         "revision 2 1",
         "arrival far 2 5.048",
       ]
+  })
+}
+
+test "behind any map, a source gets its turn before the old wave goes further" {
+  rows = each(1, 255, 256, 257, 4096)
+  width = each(0, 256)
+  (between, reply) = each(("", ""), ("source 0 4094 0 4094\n", "refused source on-land\n"))
+  map = List.filled_by(rows, row => "times {row}".pad_end(width) + "\r\n").join("")
+  with_server(() => {
+    // The answers to these fill the network, so the server has all of the input before it goes on.
+    _ = send("a", tall_channel() + long_query().repeat(1000))
+
+    // A source's own turn takes its wave almost this far.
+    _ = send("a", "ask port 0 1100\n")
+    expect send("a", "source 0 0 0 0\n{map}{between}source 0 1099 0 1099\n")
+      == "revision 1 1001\n"
+        + long_answer().repeat(1000)
+        + "refused times revised\n".repeat(rows)
+        + "{reply}revision 2 1\narrival port 2 5.048\n"
   })
 }

@@ -92,7 +92,7 @@ test "wherever in the calculation each command comes, the lines agree with the m
   }
 
   while drill.has_work() { output.add(next_lines(edit drill)) }
-  script.check(output)
+  script.check(output, List.filled_by(script.input.size, at => at))
 }
 
 // Runs the command, and then the wave for as long as anything waits.
