@@ -1,11 +1,7 @@
 # Notes
 
 ## Open questions about the spec
-- Should `times` wait for a row that isn't calculated yet? The ticket takes the wave to hold every
-  time, but it may be paused or under way, and calling the rest `unreachable` would break rule 2. So
-  `times` runs the wave until its row is known. Its reply has to come in order, so the commands behind
-  it, even an `ask` or a `source`, aren't taken until then, which can be a whole calculation. The other
-  way is to reply at once, with a new word or refusal for "not yet".
+None.
 
 ## Rules that must always hold
 1. The wave never crosses land, not even between two land cells that touch at a corner.
@@ -24,6 +20,10 @@
     names.
 14. Reading times loses no answer or forecast, and repeats none.
 15. No row goes ahead of an answer or forecast that was asked for before it.
+16. Every `times` gets one reply, in order, and is refused as `revised` only for a later source that's
+    accepted.
+17. Within 16,000 commands, a `times` never keeps a received source waiting for the old wave or for
+    further rows.
 
 ## Other rules that a user would notice
 - A connection has one grid. Another grid needs another connection.
@@ -34,6 +34,8 @@
 - A bad name ends the connection, as any line that can't be read does.
 - Every accepted `source` is a new revision, even if it repeats the last one.
 - The wave pauses while no query, zone or `times` waits for it, and a later one resumes it.
+- Once a source cuts a map short, the old wave goes no further. A query or a zone between the two gets
+  the old source's answer only if that's known already.
 - When the wave reaches a cell, its queries are answered before its zones get their forecasts.
 - Once the wave has nowhere left to go, the waiting zones get `no-landfall` before the open queries
   get `unreachable`. A zone that's watched after that gets its forecast straight after `watching`.

@@ -105,10 +105,17 @@ SECONDS, or `unreachable` if no water leads there. After the drill above, `times
   the answers, forecasts and `complete` for everything that was asked before it. The wave runs on
   meanwhile. For a row with unreachable water, that's until it has nowhere left to go.
 - The reply comes in order with the others, so the commands behind it wait too. Send an urgent `ask`
-  or `source` before a map, and not after it.
+  or `watch` before a map, and not after it.
+- **A revision cuts a map short, so a console that wants the old map reads it before revising.** Once
+  the server has received a `source` that it will accept, every earlier `times` with no reply yet gets
+  `refused times revised`, without waiting for the wave. The commands between them still run. A source
+  that's refused, or behind a bad line, cuts nothing.
+- Rows that are already on their way arrive whole, ahead of the revision. The network's buffers can
+  hold several MB of them.
 - It isn't a query. OPEN doesn't count it, it uses no quota, and `complete` doesn't wait for it. A
   console may send one for every row in one go.
-- `refused times WHY` changes nothing. WHY is `off-grid`, or else `no-source` before the first source.
+- `refused times WHY` changes nothing. WHY is the first that applies of `off-grid`, `no-source`
+  (before the first source) and `revised`.
 
 ### Limits
 
@@ -119,6 +126,7 @@ SECONDS, or `unreachable` if no water leads there. After the drill above, `times
 | Open queries | 100,000 |
 | Zones | 10,000, with 1,000,000 cells in their rectangles, counting overlaps each time |
 | Name, command and row | 64 bytes of printable UTF-8 with no spaces (not even a no-break one), 256 bytes and 64 KiB |
+| Cutting a map short | A source cuts every `times` in the 16,000 commands before it. An earlier one may still wait for its row |
 | Silence | An hour with nothing to calculate, or a minute before `ready` or within a line |
 | Memory | A drill reserves 64 MiB and 64 bytes a cell, which covers its zones too. All drills get three quarters of `STET_MEMORY` (by default, the machine's; 0 is no limit), and one address gets half |
 

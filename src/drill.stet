@@ -28,6 +28,7 @@ pub table Refusal | word: Str {
   name_taken      | "name-taken"
   no_shore        | "no-shore"
   no_source       | "no-source"
+  revised         | "revised"
   unknown         | "unknown"
 }
 
@@ -181,10 +182,10 @@ pub spec fn Drill.zone_refusal(self, name: Str, corner: Position, opposite: Posi
   if has_shore { none } else { :no_shore }
 }
 
-// Why a `times` has to be refused, if it does.
-pub spec fn Drill.times_refusal(self, row: Int) -> Refusal? {
+// Why a `times` has to be refused, if it does. It's revised if an accepted source is behind it.
+pub spec fn Drill.times_refusal(self, row: Int, is_revised: Bool) -> Refusal? {
   if not (0 <= row < @grid.shape.rows) { return :off_grid }
-  if @revision == 0 { :no_source } else { none }
+  if @revision == 0 { :no_source } else if is_revised { :revised } else { none }
 }
 
 // A row is sent once it's calculated, no query is open and no zone is waiting.
@@ -245,15 +246,21 @@ pub spec fn Drill.has_opened(self, before: Drill, name: Str, position: Position)
     }
 }
 
-// Nothing has changed, except that a `times` now waits for this row.
-pub spec fn Drill.has_started_row(self, before: Drill, row: Int) -> Bool {
+// Nothing but the row that a `times` waits for has changed.
+spec fn Drill.differs_only_in_row(self, before: Drill) -> Bool {
   @grid == before.grid
     and @sources == before.sources
     and identical(@wave, before.wave)
     and identical(@open, before.open)
     and identical(@zones, before.zones)
-    and @partial_times is some(times)
-    and times.row == row
+}
+
+pub spec fn Drill.has_started_row(self, before: Drill, row: Int) -> Bool {
+  @differs_only_in_row(before) and @partial_times is some(times) and times.row == row
+}
+
+pub spec fn Drill.has_dropped_row(self, before: Drill) -> Bool {
+  @differs_only_in_row(before) and not @owes_times()
 }
 
 // Nothing but the zones has changed.
@@ -313,16 +320,27 @@ pub fn Drill.revise(edit self, corner: Position, opposite: Position) fails Refus
   claim if succeeds { @is_revision_of(old self, corner, opposite) }
   claim Wave.advance never called
 
-  source = Area.between(locate(@grid, corner), locate(@grid, opposite))
-
-  // A source with no water would report every shore as safe.
-  if not @grid.has_water_in(source) { fail Refusal.on_land }
-
+  source = locate_source(@grid, corner, opposite)
   @wave = none  // This frees the old wave first, so that two are never in memory.
   @wave = Wave(@grid, source)
   @revision += 1
   @zones.restart()
   @sources = proof_only(@sources + [source])
+}
+
+pub fn Drill.accepts_source(self, corner: Position, opposite: Position) -> Bool {
+  claim result == (@source_refusal(corner, opposite) is none)
+
+  _ = locate_source(@grid, corner, opposite) catch _ { return false }
+  true
+}
+
+fn locate_source(grid: Grid, corner: Position, opposite: Position) -> Area fails Refusal {
+  source = Area.between(locate(grid, corner), locate(grid, opposite))
+
+  // A source with no water would report every shore as safe.
+  if not grid.has_water_in(source) { fail Refusal.on_land }
+  source
 }
 
 // Returns the answer if it's known already. Otherwise the query stays open until `advance` answers
@@ -388,9 +406,9 @@ pub fn Drill.unwatch(edit self, name: Str) -> Bulletin fails Refusal {
 
 // Returns the row if it has been calculated and no warning has to go first. Otherwise it's owed
 // until `advance` returns it.
-pub fn Drill.read_times(edit self, row: Int) -> Times? fails Refusal {
+pub fn Drill.read_times(edit self, row: Int, is_revised: Bool = false) -> Times? fails Refusal {
   proved require not @owes_times()
-  claim if (old self).times_refusal(row) is some(why) { fails why } else { succeeds }
+  claim if (old self).times_refusal(row, is_revised) is some(why) { fails why } else { succeeds }
   claim if fails or result is not none { identical(self, old self) }
   claim if succeeds { (result is not none) == (old self).is_row_due(row) }
   claim if succeeds and result is some(times) { times.row == row and @stands_by_times(times) }
@@ -398,11 +416,18 @@ pub fn Drill.read_times(edit self, row: Int) -> Times? fails Refusal {
 
   start = locate(@grid, Position { column: 0, row })
   wave = @wave else fail Refusal.no_source
+  if is_revised { fail Refusal.revised }
   var times = Times { row: start.row, revision: @revision }
   wave.read_row(times.row, edit times.readings)
   if times.readings.size == @grid.shape.columns and not @owes_warnings() { return times }
   @partial_times = times
   none
+}
+
+pub fn Drill.drop_row(edit self) {
+  claim @has_dropped_row(old self)
+
+  @partial_times = none
 }
 
 pub fn Drill.owes_times(self) -> Bool { @partial_times is not none }

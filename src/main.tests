@@ -1,4 +1,5 @@
 // These tests run the real main on a simulated network and clock.
+import net
 import tasks
 import server/scenarios { close, minute, send_sigterm, wait, write_bytes }
 import ./console { Action, Script, Width }
@@ -20,6 +21,21 @@ fn last_words(connection: Str, text: Str) -> Text {
   reply = write_bytes(connection, text, 1s)
   expect reply.is_closed()
   reply.bytes().utf8_lossy()
+}
+
+// Opens a connection that reads only when it's told to, and sends text on it.
+fn connect(text: Str) -> net.Conn {
+  socket = net.connect("127.0.0.1", 8090) catch e { panic("{e}") }
+  expect Net.write(socket, text) is :sent
+  socket
+}
+
+// Closes the sending side, and returns what arrives before the server closes the connection.
+fn finish(socket: net.Conn) -> Text {
+  Net.shutdown(socket)
+  var output = List<u8>()
+  while (socket.next() catch e { panic("{e}") }) is some(bytes) { output.append(bytes) }
+  output.utf8_lossy()
 }
 
 test "a grid is accepted once all of its rows have arrived" {
@@ -541,21 +557,21 @@ fn channel_times(revision: Int, source: Int) -> Text {
 test "while a row waits, answers and forecasts keep coming, and later commands wait their turn" {
   with_server(() => {
     _ = send("a", channel() + "ask far 4000 0\nwatch end 4094 0 4094 0\n")
-    expect last_words("a", "source 0 0 0 0\ntimes 0\nstatus\nsource 1 0 1 0\ntimes 0\ntimes x\n")
-        .lines()
-      == [
-        "revision 1 1",
-        "arrival far 1 20192.748",
-        "landfall end 1 20662.229 4093 0 new",
-        "complete 1",
-        channel_times(1, 0),
-        "status 1 0",
-        "revision 2 0",
-        "landfall end 2 20657.181 4093 0 -5.048",
-        "complete 2",
-        channel_times(2, 1),
-        "error expected a whole number",
-      ]
+    expect send("a", "source 0 0 0 0\ntimes 0\nstatus\n").lines() == [
+      "revision 1 1",
+      "arrival far 1 20192.748",
+      "landfall end 1 20662.229 4093 0 new",
+      "complete 1",
+      channel_times(1, 0),
+      "status 1 0",
+    ]
+    expect last_words("a", "source 1 0 1 0\ntimes 0\ntimes x\n").lines() == [
+      "revision 2 0",
+      "landfall end 2 20657.181 4093 0 -5.048",
+      "complete 2",
+      channel_times(2, 1),
+      "error expected a whole number",
+    ]
   })
 }
 
@@ -621,5 +637,45 @@ test "behind any map, a source gets its turn before the old wave goes further" {
         + long_answer().repeat(1000)
         + "refused times revised\n".repeat(rows)
         + "{reply}revision 2 1\narrival port 2 5.048\n"
+  })
+}
+
+test "a source cuts short a row that was already waiting" {
+  with_server(() => {
+    // The answers to these fill the network, which stops the wave until the console reads.
+    queries = long_query().repeat(1000) + "ask far 4000 0\n"
+    socket = connect(channel() + queries + "source 1500 0 1500 0\ntimes 0\n")
+    wait(10s)
+    expect Net.write(socket, "source 3999 0 3999 0\n") is :sent
+    wait(1s)  // It takes a moment to arrive.
+    expect finish(socket).lines()[1002..]
+      == ["refused times revised", "revision 2 1", "arrival far 2 5.048"]
+  })
+}
+
+test "a source that's refused, or behind a bad line, cuts nothing" {
+  (rest, reply) = each(
+    ("source 4094 0 4094 0", "refused source on-land"),
+    ("source 0 0 0 1", "refused source off-grid"),
+    ("times x\nsource 1 0 1 0", "error expected a whole number"),
+    ("status".pad_end(257) + "\nsource 1 0 1 0", "error line too long"),
+    ("source 1 0 1 0".pad_end(257), "error line too long"),
+  )
+  with_server(() => {
+    expect send("a", "{channel()}source 0 0 0 0\ntimes 0\n{rest}\n").lines()
+      == ["ready", "revision 1 0", channel_times(1, 0), reply]
+  })
+}
+
+test "a source cuts short the 16,000 commands before it, and earlier rows still get one reply" {
+  with_server(() => {
+    _ = send("a", "grid 1 1 1000\n4000\nsource 0 0 0 0\n")
+    output = send("a", "times 0\n".repeat(17_000) + "source 0 0 0 0\n")
+    cut = output.count("revised")
+    expect cut >= 16_000
+    expect output
+      == "times 0 1 0.000\n".repeat(17_000 - cut)
+        + "refused times revised\n".repeat(cut)
+        + "revision 2 0\n"
   })
 }

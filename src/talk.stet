@@ -4,6 +4,7 @@ import runtime
 import tasks
 import server/listener { Connection, EndReason }
 import ./admission
+import ./backlog { Backlog, commands_per_turn }
 import ./drill { Bulletin, Drill }
 import ./grid { Grid, Shape, Terrain }
 import ./lines
@@ -11,7 +12,6 @@ import ./protocol { BadInput, Command, error_line, max_command_size, max_row_siz
 
 // Most turns take well under a millisecond, so answers leave promptly and a revision isn't kept
 // waiting. One with a source on a large grid takes tens.
-const commands_per_turn = 256
 const advances_per_turn = 1024
 
 // A `watch`, an `unwatch` or a `times` takes anything from a microsecond to several milliseconds.
@@ -25,6 +25,8 @@ const idle_drill_timeout = 1h
 // After SIGTERM, a drill ends itself by then. The listener stops a busy one 0.6 s before
 // `shutdown_timeout`, and may reset its connection without a reason.
 const shutdown_grace = 9s
+
+const too_long_reason = "line too long"
 
 const never_woken = tasks.Notify.new()
 
@@ -48,7 +50,7 @@ pub fn handle_connection(edit connection: Connection) fails EndReason {
   serve_console(edit connection) catch e {
     message: Text = match e {
       BadInput(bad) => bad.reason
-      EndReason(:too_long) => "line too long"
+      EndReason(:too_long) => too_long_reason
 
       // The line may have been cut off in the middle of a number, so it isn't run.
       EndReason(:closed) if connection.buffered_size() > 0 => "unfinished line"
@@ -79,7 +81,7 @@ fn serve_console(edit connection: Connection) {
 fn run_drill(edit connection: Connection, shape: Shape) {
   // Every turn works on the grid that the console sent.
   claim before read_grid(_, read_shape) { read_shape == shape and read_grid never called }
-  claim before take_turn(_, drill) { last read_grid returned grid and drill.grid == grid }
+  claim before take_turn(_, _, drill) { last read_grid returned grid and drill.grid == grid }
 
   // There's one drill, and only a turn changes it.
   claim Drill.new.calls.size <= 1
@@ -89,18 +91,32 @@ fn run_drill(edit connection: Connection, shape: Shape) {
   claim never uses Drill.watch except [take_turn]
   claim never uses Drill.unwatch except [take_turn]
   claim never uses Drill.read_times except [take_turn]
+  claim never uses Drill.drop_row except [take_turn]
 
   // Every line is read as a row or as a command, so none is read and then dropped.
-  claim never uses Connection.read_line except [read_grid, run_commands]
+  claim never uses Connection.read_line except [read_grid, read_command]
+  claim Backlog.new.calls.size <= 1
+  claim never uses Backlog.add except [read_command]
+  claim never uses Backlog.add_bad_line except [read_command]
+  claim never uses Backlog.next except [run_commands]
 
-  var drill = Drill(read_grid(edit connection, shape))
+  var drill = Drill(read_grid(edit connection, shape)), backlog = Backlog()
   send(edit connection, "ready\n")
   connection.idle_timeout = idle_drill_timeout
 
   // The time is checked after the other drills have run, so that none starts a turn past it.
   while tasks.yield_now() and not is_out_of_time() {
+    invariant backlog.agrees_with(drill)
+
     started = cpu_time()
-    take_turn(edit connection, edit drill)
+    {
+      is_caught_up = read_commands(edit connection, edit backlog, drill)
+      if is_caught_up { take_turn(edit connection, edit backlog, edit drill) }
+    } catch e {
+      connection.mark_idle()  // Otherwise the listener resets the connection, and gives no reason.
+      fail e
+    }
+
     give_way(cpu_time() - started)
   }
 
@@ -144,6 +160,66 @@ fn read_grid(edit connection: Connection, shape: Shape) -> Grid {
   Grid { shape, terrain }
 }
 
+// Reads commands that have arrived, and waits for one only if there's nothing else to do. So
+// whatever waits for the wave is still answered after the console has closed its sending side, or
+// after SIGTERM. Returns false if it has to look further before a `times` can go ahead.
+fn read_commands(edit connection: Connection, edit backlog: Backlog, drill: Drill) -> Bool {
+  proved require backlog.agrees_with(drill)
+  claim backlog.agrees_with(drill)
+
+  // A `times` goes ahead only once the lines behind it have been read, as far as the limit.
+  claim if succeeds and result and backlog.wants_more(drill) { not has_line(connection) }
+
+  if backlog.is_empty() and not drill.has_work() {
+    connection.mark_idle()
+    read_command(edit connection, edit backlog, drill)
+  } else {
+    collect_input(edit connection)
+  }
+
+  while backlog.wants_more(drill) {
+    invariant backlog.agrees_with(drill)
+
+    if backlog.is_in_map(drill) and not has_line(connection) { collect_input(edit connection) }
+    if not has_line(connection) { break }
+    read_command(edit connection, edit backlog, drill)
+
+    // It can take a turn's work to find that a source has no water.
+    if backlog.ends_in_source() and backlog.wants_more(drill) { return false }
+  }
+
+  true
+}
+
+fn read_command(edit connection: Connection, edit backlog: Backlog, drill: Drill) {
+  proved require backlog.wants_more(drill), backlog.agrees_with(drill)
+  claim backlog.agrees_with(drill)
+
+  // The line that's read joins the backlog, once.
+  claim Connection.read_line.calls.size == 1 and Backlog.add.calls.size <= 1
+  claim before Backlog.add(_, added, _) {
+    last Connection.read_line returned line and added == line
+  }
+
+  claim after Connection.read_line(_, _) returned _ { Backlog.add called }
+
+  line = connection.read_line(max_command_size) catch :too_long {
+    return backlog.add_bad_line(BadInput { reason: too_long_reason })
+  }
+
+  backlog.add(line, drill)
+}
+
+// This doesn't wait.
+fn collect_input(edit connection: Connection) {
+  _ = connection.wait_for(never_woken, 0s, () => false)
+}
+
+// The refusal of the `times` that was waiting, if it has been cut short.
+spec fn cut_so_far() -> [u8] {
+  protocol.cut_row.calls.flat_map(call => if call.result is some(reply) { reply.bytes } else { [] })
+}
+
 // The replies to the commands that have been run so far.
 spec fn replies_so_far() -> [u8] {
   protocol.reply_to.calls.flat_map(call => if call.result is some(reply) {
@@ -163,13 +239,22 @@ spec fn answers_so_far() -> [u8] {
 }
 
 // Commands and the wave take turns, so that neither can hold up the other.
-fn take_turn(edit connection: Connection, edit drill: Drill) {
+fn take_turn(edit connection: Connection, edit backlog: Backlog, edit drill: Drill) {
+  proved require backlog.agrees_with(drill)
+  claim if succeeds { backlog.agrees_with(drill) }
   claim drill.grid == old drill.grid
 
   // A turn sends each of its replies and answers once, in the order that they were made.
   claim send.calls.size == 1
-  claim before send(_, text) { text.bytes == replies_so_far() + answers_so_far() }
-  claim before protocol.reply_to(_, _) { Drill.advance never called and send never called }
+  claim before send(_, text) {
+    text.bytes == cut_so_far() + replies_so_far() + answers_so_far()
+  }
+
+  claim before protocol.cut_row(_) {
+    protocol.reply_to never called and Drill.advance never called and send never called
+  }
+
+  claim before protocol.reply_to(_, _, _) { Drill.advance never called and send never called }
   claim before Drill.advance(_) { send never called }
 
   // Nothing else is sent, and nothing else changes the drill.
@@ -180,57 +265,61 @@ fn take_turn(edit connection: Connection, edit drill: Drill) {
   claim never uses Drill.watch except [protocol.reply_to]
   claim never uses Drill.unwatch except [protocol.reply_to]
   claim never uses Drill.read_times except [protocol.reply_to]
+  claim never uses Drill.drop_row except [protocol.cut_row]
   claim never uses Drill.new
 
-  // No number of commands can keep the wave from moving.
-  claim if succeeds and drill.has_work() { Drill.advance called }
+  // A waiting row is cut short only for an accepted source, and never keeps one waiting for the
+  // wave.
+  claim before protocol.cut_row(_) { (old backlog).has_revision(old drill) }
+  claim if succeeds and drill.owes_times() { not backlog.has_revision(drill) }
+  claim if succeeds and backlog.cuts_map() { Drill.advance never called }
+
+  // No other commands can keep the wave from moving.
+  claim if succeeds and drill.has_work() and not backlog.cuts_map() { Drill.advance called }
 
   var output = ""
-  run_commands(edit connection, edit drill, edit output) catch e {
+  if backlog.cuts_map() and drill.owes_times() { output.add(protocol.cut_row(edit drill)) }
+  run_commands(edit backlog, edit drill, edit output) catch e {
     send(edit connection, output)
-    connection.mark_idle()  // Otherwise the listener resets the connection, and gives no reason.
     fail e
   }
 
-  spread_wave(edit drill, edit output)
+  // It can take many turns to refuse a map, in which the old source would answer the open queries.
+  if not backlog.cuts_map() { spread_wave(edit drill, edit output) }
   send(edit connection, output)
 }
 
-// Runs commands that have arrived, and waits for one only if the wave has nothing to do. So
-// whatever waits for the wave is still answered after the console has closed its sending side, or
-// after SIGTERM. The commands behind a `times` that's owed stay unread, which keeps the replies in
-// order.
-fn run_commands(edit connection: Connection, edit drill: Drill, edit output: Text) {
-  // Each line that's read is run once, as the command that it spells.
-  claim before protocol.reply_to(command, _) {
-    protocol.reply_to.calls.size + 1 == Connection.read_line.calls.size
-      and last Connection.read_line returned line
-      and lines.gives_command(line, command)
-  }
-
+// The commands behind a `times` that's owed stay in the backlog, which keeps the replies in order.
+fn run_commands(edit backlog: Backlog, edit drill: Drill, edit output: Text) {
+  proved require backlog.agrees_with(drill), not (backlog.cuts_map() and drill.owes_times())
   claim if succeeds {
-    protocol.reply_to.calls.size == Connection.read_line.calls.size
+    backlog.agrees_with(drill) and not (backlog.cuts_map() and drill.owes_times())
   }
 
+  // Each command that's taken from the backlog is run once.
+  claim before protocol.reply_to(command, _, _) {
+    protocol.reply_to.calls.size + 1 == Backlog.next.calls.size
+      and last Backlog.next returned taken
+      and taken == command
+  }
+
+  claim if succeeds { protocol.reply_to.calls.size == Backlog.next.calls.size }
   claim output.bytes == (old output).bytes + replies_so_far()
   claim drill.grid == old drill.grid
 
-  if drill.has_work() {
-    _ = connection.wait_for(never_woken, 0s, () => false)  // This collects input without waiting.
-    if drill.owes_times() or not has_line(connection) { return }
-  } else {
-    connection.mark_idle()
-  }
-
   started = Clock.monotonic()
   for _ in 0..commands_per_turn {
-    invariant protocol.reply_to.calls.size == Connection.read_line.calls.size
+    invariant protocol.reply_to.calls.size == Backlog.next.calls.size
     invariant output.bytes == (old output).bytes + replies_so_far()
+    invariant backlog.agrees_with(drill) and not (backlog.cuts_map() and drill.owes_times())
 
-    command = protocol.parse_command(connection.read_line(max_command_size))
-    output.add(protocol.reply_to(command, edit drill))
+    if backlog.is_empty() or drill.owes_times() { return }
+    command = backlog.next()
 
-    if ends_turn(command, started) or drill.owes_times() or not has_line(connection) { return }
+    // A `times` is refused as revised just when an accepted source is behind it.
+    prove if command is :times(_) { backlog.cuts_map() == backlog.has_revision(drill) }
+    output.add(protocol.reply_to(command, edit drill, is_revised: backlog.cuts_map()))
+    if ends_turn(command, started) { return }
   }
 }
 

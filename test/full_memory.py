@@ -32,7 +32,7 @@ def watch(number, column, row):
     return f"watch {number:064} {column + 15} {row} {column + 114} {row}\n"
 
 
-def lets_every_drill_reach_all_of_its_limits_at_once(server, side, zones):
+def lets_every_drill_reach_all_of_its_limits_at_once(server, side, zones, times=0):
     land = [16] if zones else []
     water = [row for row in range(side) if row not in land]
     rows = (("0 " if row in land else "4000 ") * side + "\n" for row in range(side))
@@ -40,7 +40,8 @@ def lets_every_drill_reach_all_of_its_limits_at_once(server, side, zones):
     watches = "".join(watch(i, 0, 16) for i in range(zones))
     queries = "".join(ask(i, i % side, water[i // side % len(water)]) for i in range(QUOTA))
     source = f"source 0 0 {side - 1} {side - 1}\n"  # This puts every cell on the front.
-    more = ((16 << 20) - len(source)) // len(ask(0, 0, 0))
+    start = source + "times 0\n" * times  # The commands behind a row fill the server's backlog.
+    more = ((16 << 20) - len(start)) // len(ask(0, 0, 0))
     with contextlib.ExitStack() as stack:
         consoles = admit_until_full(stack, grid)
         assert len(consoles) > 1
@@ -50,10 +51,10 @@ def lets_every_drill_reach_all_of_its_limits_at_once(server, side, zones):
             console.send(queries + "status\n")
             console.expect(f"status 0 {QUOTA}")
         for console in consoles:
-            console.send(source + ask(0, 0, 0) * more)
+            console.send(start + ask(0, 0, 0) * more)
         for console in consoles:
             console.expect(f"revision 1 {QUOTA}")
-            expected = Counter(arrival=QUOTA + more, landfall=zones, complete=min(zones, 1))
+            expected = Counter(arrival=QUOTA + more, landfall=zones, complete=min(zones, 1), times=times)
             kinds = Counter(console.receive().split()[0] for _ in range(expected.total()))
             assert kinds == expected, kinds
 
@@ -79,4 +80,5 @@ if __name__ == "__main__":
     # These have all of their queries at one cell, a query at each cell, and the most cells.
     for side, zones in [(1, 0), (317, ZONE_QUOTA), (2048, ZONE_QUOTA)]:
         run(f"{MEMORY_MIB}M", [lets_every_drill_reach_all_of_its_limits_at_once], side, zones)
+    run(f"{MEMORY_MIB}M", [lets_every_drill_reach_all_of_its_limits_at_once], 317, ZONE_QUOTA, 1)
     run(f"{MEMORY_MIB}M", [frees_the_room_that_zones_took_wherever_they_were])

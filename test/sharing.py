@@ -110,6 +110,11 @@ FLOODS = [
     (OCEAN, "source 0 0 0 0\n" + f"watch cape 1048 1048 {LAST} {LAST}\nunwatch cape\n" * 10),
     (OCEAN, f"source 0 0 0 0\ntimes {LAST}\n"),
     (OCEAN, f"source 0 0 {LAST} 0\n" + "times 0\n" * 1000),
+
+    # The rows above are cut short, and these aren't.
+    (OCEAN, f"source 0 0 0 0\ntimes {LAST}\n" + "status\n" * 17_000),
+    (OCEAN + f"source 0 0 {LAST} 0\n", "times 0\n" * 1000),
+    (LAND, f"times 0\nsource 0 0 {LAST} {LAST}\n"),
 ]
 
 if __name__ == "__main__":
