@@ -6,7 +6,8 @@ import ./grid { Shape }
 
 const max_wait = 5s
 
-// A cell's terrain and time take 16 bytes. The rest is for the front, which can hold every cell.
+// A cell's terrain, time and count in the index of water take 20 bytes. The rest is for the front,
+// which can hold every cell.
 const bytes_per_cell = 64
 
 // A full quota of open queries, their answers and 16 MiB of unread commands take about 36 MiB, and

@@ -2,6 +2,7 @@
 // that source's wave.
 import ./grid { Area, Cell, Grid }
 import ./routes { is_inside, is_sea, is_shore, pace_at }
+import ./water_index { WaterIndex }
 import ./wave { Outcome, Reading, Wave, are_right, is_first_landfall, is_right }
 import ./zones { Forecast, Zone, Zones }
 
@@ -35,6 +36,7 @@ pub table Refusal | word: Str {
 // It can't be copied, since going back to a copy would lose queries or answer them twice.
 pub unique type Drill {
   pub readonly grid: Frozen<Grid>,
+  water: WaterIndex,
   wave: Wave? = none,  // There's none until the first source, which is revision 1.
   pub readonly revision: Size = 0,
   open: Map<Cell, List<Text>> = Map(),
@@ -43,6 +45,7 @@ pub unique type Drill {
   partial_times: Times? = none,  // The row that a `times` waits for, as far as it has been read.
   sources: ProofOnly<List<Area>> = proof_only([]),  // The source of each revision so far.
 }
+  claim @water.grid == @grid
   claim @sources.size == @revision and (@wave is none) == (@revision == 0)
   claim if @wave is some(wave) {
     wave.grid == @grid and wave.source == @sources[@revision - 1]
@@ -309,7 +312,8 @@ pub fn Drill.new(take grid: Grid) -> Drill {
   claim result.grid == old grid and result.revision == 0 and result.open_count == 0
   claim result.zones.by_name.is_empty() and not result.owes_times()
 
-  Drill { grid: Frozen.of(grid) }
+  shared_grid = Frozen.of(grid)
+  Drill { grid: shared_grid, water: WaterIndex(shared_grid) }
 }
 
 // Starts a new calculation, which takes over the open queries and all of the zones.
@@ -320,7 +324,7 @@ pub fn Drill.revise(edit self, corner: Position, opposite: Position) fails Refus
   claim if succeeds { @is_revision_of(old self, corner, opposite) }
   claim Wave.advance never called
 
-  source = locate_source(@grid, corner, opposite)
+  source = @locate_source(corner, opposite)
   @wave = none  // This frees the old wave first, so that two are never in memory.
   @wave = Wave(@grid, source)
   @revision += 1
@@ -331,15 +335,15 @@ pub fn Drill.revise(edit self, corner: Position, opposite: Position) fails Refus
 pub fn Drill.accepts_source(self, corner: Position, opposite: Position) -> Bool {
   claim result == (@source_refusal(corner, opposite) is none)
 
-  _ = locate_source(@grid, corner, opposite) catch _ { return false }
+  _ = @locate_source(corner, opposite) catch _ { return false }
   true
 }
 
-fn locate_source(grid: Grid, corner: Position, opposite: Position) -> Area fails Refusal {
-  source = Area.between(locate(grid, corner), locate(grid, opposite))
+fn Drill.locate_source(self, corner: Position, opposite: Position) -> Area fails Refusal {
+  source = Area.between(locate(@grid, corner), locate(@grid, opposite))
 
   // A source with no water would report every shore as safe.
-  if not grid.has_water_in(source) { fail Refusal.on_land }
+  if not @water.has_water_in(source) { fail Refusal.on_land }
   source
 }
 

@@ -139,18 +139,6 @@ pub fn Area.cell_count(self) -> Size {
   max(Int(@last.column) - @first.column + 1, 0) * max(Int(@last.row) - @first.row + 1, 0)
 }
 
-pub fn Grid.has_water_in(self, area: Area) -> Bool {
-  claim result == any cell: Cell { is_inside(area, cell) and is_sea(self, cell) }
-
-  for row in area.first.row..=area.last.row {
-    for column in area.first.column..=area.last.column {
-      if @is_water(Cell { column, row }) { return true }
-    }
-  }
-
-  false
-}
-
 // The area and the cells that touch it, as far as the grid goes.
 fn Grid.surroundings(self, area: Area) -> Area {
   require @contains(area.first), @contains(area.last)

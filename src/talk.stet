@@ -110,8 +110,8 @@ fn run_drill(edit connection: Connection, shape: Shape) {
 
     started = cpu_time()
     {
-      is_caught_up = read_commands(edit connection, edit backlog, drill)
-      if is_caught_up { take_turn(edit connection, edit backlog, edit drill) }
+      read_commands(edit connection, edit backlog, drill)
+      take_turn(edit connection, edit backlog, edit drill)
     } catch e {
       connection.mark_idle()  // Otherwise the listener resets the connection, and gives no reason.
       fail e
@@ -162,13 +162,13 @@ fn read_grid(edit connection: Connection, shape: Shape) -> Grid {
 
 // Reads commands that have arrived, and waits for one only if there's nothing else to do. So
 // whatever waits for the wave is still answered after the console has closed its sending side, or
-// after SIGTERM. Returns false if it has to look further before a `times` can go ahead.
-fn read_commands(edit connection: Connection, edit backlog: Backlog, drill: Drill) -> Bool {
+// after SIGTERM.
+fn read_commands(edit connection: Connection, edit backlog: Backlog, drill: Drill) {
   proved require backlog.agrees_with(drill)
   claim backlog.agrees_with(drill)
 
   // A `times` goes ahead only once the lines behind it have been read, as far as the limit.
-  claim if succeeds and result and backlog.wants_more(drill) { not has_line(connection) }
+  claim if succeeds and backlog.wants_more(drill) { not has_line(connection) }
 
   if backlog.is_empty() and not drill.has_work() {
     connection.mark_idle()
@@ -183,12 +183,7 @@ fn read_commands(edit connection: Connection, edit backlog: Backlog, drill: Dril
     if backlog.is_in_map(drill) and not has_line(connection) { collect_input(edit connection) }
     if not has_line(connection) { break }
     read_command(edit connection, edit backlog, drill)
-
-    // It can take a turn's work to find that a source has no water.
-    if backlog.ends_in_source() and backlog.wants_more(drill) { return false }
   }
-
-  true
 }
 
 fn read_command(edit connection: Connection, edit backlog: Backlog, drill: Drill) {
