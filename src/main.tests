@@ -679,3 +679,22 @@ test "a source cuts short the 16,000 commands before it, and earlier rows still 
         + "revision 2 0\n"
   })
 }
+
+test "input that stops short gets the reason, and a finished drill just closes" {
+  cases: List<(Text, Text)> = [
+    ("grid 2 2 10\n5 5\n", "error unfinished grid\n"),
+    ("grid 2 2 10\n5 5\n5", "error unfinished line\n"),
+    (coast + "ask cape 3 0\n", "ready\nerror no source\n"),
+    (coast + "ask cape 3 0\nsource 0 0 0 0", "ready\nerror unfinished line\n"),
+    (
+      coast + "watch town 3 1 3 1\nsource 5 0 5 0\n",
+      "ready\nwatching town\nrefused source on-land\nerror no source\n",
+    ),
+    (coast + "watch town 3 1 3 1\nunwatch town\n", "ready\nwatching town\nunwatched town\n"),
+    (coast + "status\n", "ready\nstatus 0 0\n"),
+    ("", ""),
+  ]
+  with_server(() => {
+    for (input, output) in cases { expect finish(connect(input)) == output }
+  })
+}
