@@ -698,3 +698,34 @@ test "input that stops short gets the reason, and a finished drill just closes" 
     for (input, output) in cases { expect finish(connect(input)) == output }
   })
 }
+
+test "wherever a console stops sending, it gets all that it asked for, or else the reason" (
+  seabed: Seabed,
+  more: [Seabed],
+  actions: [Action],
+  cut: u16,
+  is_in_mid_line: Bool,
+) {
+  depths = model.ocean(3, 1, seabed, more)
+  all_lines = Script(depths, 1000, actions).input.lines()
+  sent = all_lines[..1 + Int(cut) % all_lines.size]
+  with_server(() => {
+    input = sent.join("\n") + if is_in_mid_line { "" } else { "\n" }
+    output = finish(connect(input))
+    is_asking = input.count("ask ") > output.count("refused ask ")
+      or output.count("watching ") > output.count("unwatched ")
+    reason: Str? = if is_in_mid_line {
+      "unfinished line\n"
+    } else if sent.size <= depths.size {
+      "unfinished grid\n"
+    } else if is_asking and not output.contains("revision") {
+      "no source\n"
+    } else {
+      none
+    }
+
+    expect output.cut_text("error ").1 == reason
+    answers = ["\narrival ", "\nunreachable ", "\nrefused ask "].sum(start => output.count(start))
+    expect reason is not none or answers == input.count("ask ")
+  })
+}
