@@ -64,7 +64,10 @@ square. A depth is in meters below sea level, so **0 or less is land**. Columns 
   `off-grid`, `on-land` (the query's cell, or the whole source) or `too-many` (open queries).
 - `error REASON` ends the connection, as after a line that can't be read. Open queries and waiting
   zones then get no answer, which doesn't mean that they're safe.
-- A console that closes its sending side still gets its answers, forecasts and times.
+- A console that closes its sending side still gets its answers, forecasts and times. If it stopped
+  short, any replies are followed by one error. That's `unfinished line` in mid-line, or else
+  `unfinished grid` in mid-grid, or else `no source` if a query is open or a zone is watched and no
+  source was accepted.
 
 The wave moves at √(9.81 × depth) meters a second, from a cell to any of the eight around it. It may
 round one corner of land, but not pass between two. Since it has only eight directions, a time in

@@ -437,7 +437,7 @@ pub fn Drill.drop_row(edit self) {
 pub fn Drill.owes_times(self) -> Bool { @partial_times is not none }
 
 // A warning is a query's answer or a zone's forecast.
-fn Drill.owes_warnings(self) -> Bool { not @open.is_empty() or @zones.has_waiting() }
+pub fn Drill.owes_warnings(self) -> Bool { not @open.is_empty() or @zones.has_waiting() }
 
 fn locate(grid: Grid, position: Position) -> Cell fails Refusal {
   grid.cell_at(position.column, position.row) else fail Refusal.off_grid

@@ -27,6 +27,7 @@ const idle_drill_timeout = 1h
 const shutdown_grace = 9s
 
 const too_long_reason = "line too long"
+const cut_off_reason = "unfinished line"
 
 const never_woken = tasks.Notify.new()
 
@@ -53,7 +54,7 @@ pub fn handle_connection(edit connection: Connection) fails EndReason {
       EndReason(:too_long) => too_long_reason
 
       // The line may have been cut off in the middle of a number, so it isn't run.
-      EndReason(:closed) if connection.buffered_size() > 0 => "unfinished line"
+      EndReason(:closed) if connection.buffered_size() > 0 => cut_off_reason
       EndReason(reason) => fail reason
     }
 
@@ -151,13 +152,21 @@ fn read_grid(edit connection: Connection, shape: Shape) -> Grid {
   for row in 0..shape.rows {
     invariant terrain.size == row and Connection.read_line.calls.size == row
 
-    line = connection.read_line(max_row_size)
+    line = connection.read_line(max_row_size) catch :closed {
+      fail stopped_short(connection, "unfinished grid")
+    }
+
     terrain.push(protocol.parse_row(line, shape.columns) catch bad {
       fail BadInput { reason: "row {row}: {bad.reason}" }
     })
   }
 
   Grid { shape, terrain }
+}
+
+// The error for a console that closed its sending side too soon. A line that's cut off comes first.
+fn stopped_short(connection: Connection, reason: Str) -> BadInput {
+  BadInput { reason: if connection.buffered_size() > 0 { cut_off_reason } else { reason } }
 }
 
 // Reads commands that have arrived, and waits for one only if there's nothing else to do. So
@@ -172,7 +181,11 @@ fn read_commands(edit connection: Connection, edit backlog: Backlog, drill: Dril
 
   if backlog.is_empty() and not drill.has_work() {
     connection.mark_idle()
-    read_command(edit connection, edit backlog, drill)
+    read_command(edit connection, edit backlog, drill) catch :closed {
+      // If there were a source, these would have been work for the wave.
+      if drill.owes_warnings() { fail stopped_short(connection, "no source") }
+      fail EndReason.closed
+    }
   } else {
     collect_input(edit connection)
   }
