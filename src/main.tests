@@ -729,3 +729,15 @@ test "wherever a console stops sending, it gets all that it asked for, or else t
     expect reason is not none or answers == input.count("ask ")
   })
 }
+
+test "a console on a slow link may send for 90 s before it reads" {
+  with_server(() => {
+    socket = connect(strait + "source 0 0 0 0\n")
+    for _ in 0..9 {
+      expect Net.write(socket, long_query().repeat(1000)) is :sent
+      wait(10s)
+    }
+
+    expect finish(socket) == "ready\nrevision 1 0\n" + long_answer().repeat(9000)
+  })
+}

@@ -1,0 +1,54 @@
+#!/usr/bin/env python3
+"""Plays slow consoles against the built server, side by side on the real clock. It takes 11 minutes.
+
+    stet build && PROGRAM=tmp/main PORT=9000 slow/links.py
+"""
+import os
+import socket
+import sys
+import time
+from concurrent.futures import ThreadPoolExecutor
+
+sys.path.insert(0, os.path.join(os.path.dirname(__file__), "..", "test"))
+from harness import COAST, OCEAN, SIDE, Console, run
+from times import ocean_row
+
+ONE_MBIT = 125_000  # bytes a second
+
+
+def ask_for_rows(console, count):
+    """Returns the lines that the console should get."""
+    console.send("source 0 0 0 0\n" + "".join(f"times {row}\n" for row in range(count)))
+    return ["revision 1 0", *map(ocean_row, range(count))]
+
+
+def answers_a_console_that_sends_slowly_before_it_reads():
+    names = [f"{i:064}" for i in range(150_000)]
+    commands = "source 0 0 0 0\n" + "".join(f"ask {name} 3 0\n" for name in names)
+    with Console(COAST) as console:
+        for start in range(0, len(commands), ONE_MBIT // 10):
+            console.send(commands[start:start + ONE_MBIT // 10])
+            time.sleep(0.1)
+        console.expect("revision 1 0", *(f"arrival {name} 1 336.324" for name in names))
+
+
+def sends_the_map_to_a_console_that_reads_slowly():
+    with Console(OCEAN) as console:
+        expected = ask_for_rows(console, SIDE)
+        start = console.read_slowly(1000, 200)
+        console.socket.shutdown(socket.SHUT_WR)
+        assert (start + console.lines.read()).splitlines() == expected
+
+
+def side_by_side(_server, checks):
+    with ThreadPoolExecutor(len(checks)) as threads:
+        jobs = {(check.__name__, *arguments): threads.submit(check, *arguments) for check, *arguments in checks}
+    failures = {name: job.exception() for name, job in jobs.items() if job.exception()}
+    assert not failures, failures
+
+
+if __name__ == "__main__":
+    run("8G", [side_by_side], [
+        (answers_a_console_that_sends_slowly_before_it_reads,),
+        (sends_the_map_to_a_console_that_reads_slowly,),
+    ])
