@@ -3,6 +3,7 @@
 
     stet build && PROGRAM=tmp/main PORT=9000 slow/links.py
 """
+import contextlib
 import os
 import socket
 import sys
@@ -14,6 +15,9 @@ from harness import COAST, OCEAN, SIDE, Console, run
 from times import ocean_row
 
 ONE_MBIT = 125_000  # bytes a second
+
+# These fit in the two systems' buffers together, so the drill ends before the console has them.
+FEW_ROWS = 16
 
 
 def ask_for_rows(console, count):
@@ -40,10 +44,32 @@ def sends_the_map_to_a_console_that_reads_slowly():
         assert (start + console.lines.read()).splitlines() == expected
 
 
+def keeps_unread_output_for_ten_minutes(rows, ending, is_sending):
+    with Console(OCEAN) as console:
+        expected = ask_for_rows(console, rows)
+        if ending:
+            console.send(ending)
+            expected.append("error expected a whole number")
+        if not is_sending:
+            console.socket.shutdown(socket.SHUT_WR)
+        time.sleep(580)
+        assert console.lines.read().splitlines() == expected
+
+
+def disconnects_a_console_after_that(rows):
+    with Console(OCEAN) as console:
+        ask_for_rows(console, rows)
+        console.socket.shutdown(socket.SHUT_WR)
+        time.sleep(630)
+        with contextlib.suppress(ConnectionResetError):
+            console.lines.read()
+            raise AssertionError("the console is still connected")
+
+
 def side_by_side(_server, checks):
     with ThreadPoolExecutor(len(checks)) as threads:
-        jobs = {(check.__name__, *arguments): threads.submit(check, *arguments) for check, *arguments in checks}
-    failures = {name: job.exception() for name, job in jobs.items() if job.exception()}
+        jobs = {check: threads.submit(*check) for check in checks}
+    failures = {check: job.exception() for check, job in jobs.items() if job.exception()}
     assert not failures, failures
 
 
@@ -51,4 +77,10 @@ if __name__ == "__main__":
     run("8G", [side_by_side], [
         (answers_a_console_that_sends_slowly_before_it_reads,),
         (sends_the_map_to_a_console_that_reads_slowly,),
+        (keeps_unread_output_for_ten_minutes, SIDE, "", False),
+        (keeps_unread_output_for_ten_minutes, FEW_ROWS, "", False),
+        (keeps_unread_output_for_ten_minutes, FEW_ROWS, "times x\n", False),
+        (keeps_unread_output_for_ten_minutes, FEW_ROWS, "times x\n", True),
+        (disconnects_a_console_after_that, SIDE),
+        (disconnects_a_console_after_that, FEW_ROWS),
     ])

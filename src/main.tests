@@ -30,12 +30,17 @@ fn connect(text: Str) -> net.Conn {
   socket
 }
 
-// Closes the sending side, and returns what arrives before the server closes the connection.
+// Waits for some output, or returns none once the server has closed the connection.
+fn receive(socket: net.Conn) -> Text? {
+  (socket.next() catch e { panic("{e}") }).map(bytes => bytes.utf8_lossy())
+}
+
+// Closes the sending side, and returns the rest of the output.
 fn finish(socket: net.Conn) -> Text {
   Net.shutdown(socket)
-  var output = List<u8>()
-  while (socket.next() catch e { panic("{e}") }) is some(bytes) { output.append(bytes) }
-  output.utf8_lossy()
+  var output = ""
+  while receive(socket) is some(text) { output.add(text) }
+  output
 }
 
 test "a grid is accepted once all of its rows have arrived" {
@@ -284,14 +289,14 @@ test "a command may have 256 bytes, and a row 64 KiB" {
   })
 }
 
-test "a console that leaves its output unread for a minute is disconnected" {
+test "a console that leaves its output unread for ten minutes is disconnected" {
   with_server(() => {
     for name in ["slow", "stalled"] {
       _ = send(name, strait + "ask {"n".repeat(64)} 1 0\n".repeat(5000))
       _ = write_bytes(name, "source 0 0 0 0\n", 0s)  // This returns before the answers come.
     }
 
-    wait(50s, jumps: 2)
+    wait(590s, jumps: 20)
     expect send("slow", "").ends_with("n 1 5.048\n")
     wait(30s, jumps: 2)
     expect send("slow", "status\n") == "status 1 0\n"
@@ -739,5 +744,33 @@ test "a console on a slow link may send for 90 s before it reads" {
     }
 
     expect finish(socket) == "ready\nrevision 1 0\n" + long_answer().repeat(9000)
+  })
+}
+
+type Pause = Int where 0 <= it < 590
+
+test "a console gets all of its output, so long as it never leaves it unread for ten minutes" (
+  pauses: [Pause; 3],
+  is_map: Bool,
+  is_still_sending: Bool,
+) {
+  (commands, replies) = if is_map {
+    ("times 0\n".repeat(3), "{channel_times(1, 0)}\n".repeat(3))
+  } else {
+    (long_query().repeat(1000), long_answer().repeat(1000))
+  }
+
+  with_server(() => {
+    socket = connect(
+      channel() + "source 0 0 0 0\n" + commands.repeat(if is_still_sending { 1 } else { 4 })
+    )
+    var output = ""
+    for seconds in pauses {
+      wait(1s * seconds, jumps: 2)
+      if is_still_sending { expect Net.write(socket, commands) is :sent }
+      output.add(receive(socket) else panic("the server closed the connection"))
+    }
+
+    expect output + finish(socket) == "ready\nrevision 1 0\n" + replies.repeat(4)
   })
 }
