@@ -45,8 +45,7 @@ None.
 - A last line with no line ending isn't run. It gets `error unfinished line`.
 - A grid has ten minutes to arrive. It waits up to 5 s for memory, and then gets
   `error the server is full`.
-- A console may send 16 MiB before it reads, and is disconnected if it leaves output unread for a
-  minute.
+- A console that leaves its output unread for too long is reset, with no `error` line.
 - At SIGTERM, open queries, waiting zones and a waiting `times` get about 9 s to be answered, and the
   console is then sent `error the server is shutting down`. One that has stopped reading may miss that
   line.

@@ -130,6 +130,8 @@ SECONDS, or `unreachable` if no water leads there. After the drill above, `times
 | Zones | 10,000, with 1,000,000 cells in their rectangles, counting overlaps each time |
 | Name, command and row | 64 bytes of printable UTF-8 with no spaces (not even a no-break one), 256 bytes and 64 KiB |
 | Cutting a map short | A source cuts every `times` in the 16,000 commands before it. An earlier one may still wait for its row |
+| Unread output | Ten minutes, and the console is then disconnected. It may send 16 MiB before it reads |
+| Reading | 1 KB/s is the lowest speed that's supported. The server sees only what the console's system takes, which has to be something every ten minutes |
 | Silence | An hour with nothing to calculate, or a minute before `ready` or within a line |
 | Memory | A drill reserves 64 MiB and 64 bytes a cell, which covers its zones too. All drills get three quarters of `STET_MEMORY` (by default, the machine's; 0 is no limit), and one address gets half |
 

@@ -56,6 +56,17 @@ def keeps_unread_output_for_ten_minutes(rows, ending, is_sending):
         assert console.lines.read().splitlines() == expected
 
 
+def starts_the_ten_minutes_again_when_a_console_reads():
+    with Console(COAST) as console:
+        # The server sends these answers in one write.
+        console.send(f"ask {0:064} 3 0\n" * 100_000 + "source 0 0 0 0\n")
+        answers = [f"arrival {0:064} 1 336.324"] * 10_000
+        time.sleep(50)
+        console.expect("revision 1 100000", *answers)
+        time.sleep(589)
+        console.expect(*answers * 9)
+
+
 def disconnects_a_console_after_that(rows):
     with Console(OCEAN) as console:
         ask_for_rows(console, rows)
@@ -81,6 +92,7 @@ if __name__ == "__main__":
         (keeps_unread_output_for_ten_minutes, FEW_ROWS, "", False),
         (keeps_unread_output_for_ten_minutes, FEW_ROWS, "times x\n", False),
         (keeps_unread_output_for_ten_minutes, FEW_ROWS, "times x\n", True),
+        (starts_the_ten_minutes_again_when_a_console_reads,),
         (disconnects_a_console_after_that, SIDE),
         (disconnects_a_console_after_that, FEW_ROWS),
     ])

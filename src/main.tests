@@ -747,9 +747,11 @@ test "a console on a slow link may send for 90 s before it reads" {
   })
 }
 
-type Pause = Int where 0 <= it < 590
+// Three of these are under ten minutes together, since the simulated network times a write from its
+// start, whatever is read meanwhile. slow/links.py has longer ones.
+type Pause = Int where 0 <= it < 200
 
-test "a console gets all of its output, so long as it never leaves it unread for ten minutes" (
+test "a console that pauses for minutes gets all of its output, whether or not it's still sending" (
   pauses: [Pause; 3],
   is_map: Bool,
   is_still_sending: Bool,

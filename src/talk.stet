@@ -20,6 +20,10 @@ const command_time_per_turn = 1ms
 // A console may send this much before it reads any answers, which covers a full quota of queries.
 const max_unread_input = 16 << 20
 
+// A console's system can report its reading in steps of 360 KB, which take six minutes at 1 KB/s.
+const unread_output_timeout = 10m
+const delivery_check_interval = 100ms
+
 const idle_drill_timeout = 1h
 
 // After SIGTERM, a drill ends itself by then. The listener stops a busy one 0.6 s before
@@ -34,6 +38,7 @@ const never_woken = tasks.Notify.new()
 pub const options: listener.Options = listener.Options {
   files_per_connection: 0,
   read_timeout: 60s,
+  write_timeout: unread_output_timeout,
   request_read_timeout: 10m,  // A grid that trickles in can't keep its room in memory forever.
   // After an error, the listener drops input for up to four times this long. So a console that's
   // sending a grid has its ten minutes to finish, and can then read the reason.
@@ -55,11 +60,37 @@ pub fn handle_connection(edit connection: Connection) fails EndReason {
 
       // The line may have been cut off in the middle of a number, so it isn't run.
       EndReason(:closed) if connection.buffered_size() > 0 => cut_off_reason
+      EndReason(:closed) => return finish_output(connection.socket)
       EndReason(reason) => fail reason
     }
 
     send(edit connection, error_line(message))
+    finish_output(connection.socket)
   }
+}
+
+// The system drops a closed socket's output after a few minutes, so this keeps the socket open
+// until the console has all of it.
+fn finish_output(socket: net.Conn) fails EndReason {
+  Net.shutdown(socket)
+  var unread = Net.unacked_bytes(socket), last_read = Clock.monotonic()
+  while unread > 0 and not listener.is_draining() and not tasks.is_canceled() {
+    if Net.peek(socket) is :broken or Clock.monotonic() - last_read >= unread_output_timeout {
+      fail EndReason.aborted
+    }
+
+    drop_input(socket)
+    left = Net.unacked_bytes(socket)
+    if left < unread { last_read = Clock.monotonic() }
+    unread = left
+  }
+}
+
+// Waits briefly for input and drops it, since a console may not read until it has finished sending.
+fn drop_input(socket: net.Conn) {
+  var input = List<u8>()
+  outcome = tasks.limit_waits(delivery_check_interval, () => Net.read(socket, edit input, 64 << 10))
+  if outcome is :closed | :malformed { _ = tasks.sleep(delivery_check_interval) }
 }
 
 fn serve_console(edit connection: Connection) {

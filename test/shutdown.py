@@ -1,5 +1,6 @@
 #!/usr/bin/env python3
 """Sends the built server SIGTERM while its drills are calculating."""
+import socket
 import time
 
 from harness import LAST, OCEAN, SIDE, Console, run
@@ -108,7 +109,18 @@ def sends_whole_rows_and_the_reason_when_shutdown_cuts_a_map_short(server):
     assert server.wait(30) == 0
 
 
+def does_not_wait_for_a_finished_drill_to_be_read(server):
+    with Console(OCEAN, buffer_size=32 << 10) as console:
+        console.send("source 0 0 0 0\n" + "times 0\n" * 8)
+        console.socket.shutdown(socket.SHUT_WR)
+        time.sleep(1)
+        server.terminate()
+        assert server.wait(30) == 0
+        assert len(console.lines.read().splitlines()) == 9
+
+
 if __name__ == "__main__":
+    run("1G", [does_not_wait_for_a_finished_drill_to_be_read])
     run("1G", [answers_open_queries_before_it_shuts_down])
     run("1G", [forecasts_for_waiting_zones_before_it_shuts_down])
     run("1G", [sends_a_waiting_row_before_it_shuts_down])

@@ -1,6 +1,7 @@
 #!/usr/bin/env python3
 """Reads maps from the built server, over real sockets and at the largest sizes that it allows."""
 import functools
+import os
 import socket
 import time
 
@@ -116,6 +117,26 @@ def cuts_nothing_for_a_source_that_is_refused_or_behind_a_bad_line(_server):
             assert console.receive().startswith(reply)
 
 
+def keeps_the_socket_open_until_the_last_rows_are_read_or_the_console_leaves(server):
+    def open_files():
+        return len(os.listdir(f"/proc/{server.pid}/fd"))
+
+    for is_reading in [True, False]:
+        with Console("grid 4096 1 1000\n" + "4000 " * 4096 + "\n", buffer_size=32 << 10) as console:
+            with_console = open_files()
+            console.send("source 0 0 0 0\n" + "times 0\n" * 4)
+            console.socket.shutdown(socket.SHUT_WR)
+            time.sleep(2)
+            assert open_files() == with_console
+            if is_reading:
+                assert len(console.lines.read().splitlines()) == 5
+
+        left = time.monotonic()
+        while open_files() == with_console:
+            assert time.monotonic() - left < 10, "the socket is still open"
+            time.sleep(0.05)
+
+
 if __name__ == "__main__":
     run("1G", [
         sends_a_row_after_the_console_stops_sending,
@@ -128,3 +149,4 @@ if __name__ == "__main__":
         cuts_a_map_short_on_a_slow_link,
         cuts_nothing_for_a_source_that_is_refused_or_behind_a_bad_line,
     ])
+    run("1G", [keeps_the_socket_open_until_the_last_rows_are_read_or_the_console_leaves])
