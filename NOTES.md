@@ -47,8 +47,8 @@ None.
   `error the server is full`.
 - A console that leaves its output unread for too long is reset, with no `error` line.
 - At SIGTERM, open queries, waiting zones and a waiting `times` get about 9 s to be answered, and the
-  console is then sent `error the server is shutting down`. One that has stopped reading may miss that
-  line.
+  console is then sent `error the server is shutting down`. One that reads slowly or has stopped reading
+  may miss that line, and must discard a last line with no line ending.
 - A console whose grid or command is rejected has up to ten minutes to finish sending, and can then
   read the reason.
 - Busy drills on one core get about equal shares of it, whatever commands they send.

@@ -68,6 +68,8 @@ square. A depth is in meters below sea level, so **0 or less is land**. Columns 
   short, any replies are followed by one error. That's `unfinished line` in mid-line, or else
   `unfinished grid` in mid-grid, or else `no source` if a query is open or a zone is watched and no
   source was accepted.
+- At shutdown the last line is `error the server is shutting down`. A console that reads slowly, or has
+  stopped reading, may miss it. **A console must discard a last line with no line ending.**
 
 The wave moves at √(9.81 × depth) meters a second, from a cell to any of the eight around it. It may
 round one corner of land, but not pass between two. Since it has only eight directions, a time in
@@ -180,11 +182,14 @@ Maps:
 - A `times` line has the row that was asked for, the latest revision and a word for every cell. It
   says `land` just for land, and for water what `ask` would.
 - No row is sent while a query is open or a zone is waiting.
-- An accepted `times` gets one line, once its whole row is calculated and nothing else waits, and
-  before the wave goes any further. No later command is run until then.
+- A `times` gets one reply, and no later command is run until then. Unless it's refused, that's its
+  row, once all of it is calculated and nothing else waits, and before the wave goes any further.
 - A `times` changes no query or zone. While it waits, they're answered under the rules above, so none
   is lost or repeated.
-- It's refused just when one of its two reasons applies, and the reply names the first.
+- It's refused just when one of its three reasons applies, and the reply names the first. For `revised`,
+  that's when the server has read a later source that it will accept. A row that was waiting is then
+  refused in the next turn, and the wave takes no step until that source has run. How far ahead the
+  server reads is only tested.
 
 The lines:
 
@@ -194,16 +199,15 @@ The lines:
   rounded down to the millisecond. A forecast has one line, and any `complete` comes straight after.
 - The server works in turns, of some commands and then some steps. Each turn hands all of its replies,
   answers, forecasts and times to the connection, once and in order. It takes a step if there's one to
-  take.
+  take, unless a source is cutting a map short.
 
 No index or arithmetic in this project's code can fail. That leaves out two things, which are checked
 at run time and would end just that connection: the count of revisions, and that the memory limit is
 a valid size.
 
 **The proofs cover the order of events, and not how long they take.** A command counts from when the
-server runs it. So while a `source` waits behind a `times`, open queries are still answered for the
-old revision. The wave also stands still while a console is slow to read, so on a slow link a map can
-delay even the answers and forecasts that were asked for before it.
+server runs it, though a source cuts a map short from when it's read. The wave stands still while a
+console is slow to read.
 
 The proofs stop at the calls that read a line from the connection and write bytes to it. They rely
 on Stet's library for those, for words and numbers, and for which characters are printable. They
@@ -214,6 +218,10 @@ don't show that the connection stays open, or that turns keep coming. So these a
 - That the nearest shores are answered first, and that a turn doesn't wait for input while the wave
   has work.
 - That commands are served in mid-calculation, and that other consoles get their share of the core.
+- That a source is seen from 16,000 commands before it.
 - The `ready` and `error` lines, that the quota of open queries is 100,000, the limits on a line's
-  length, on silence and on memory, and shutting down. The scripts in test/, which need Linux, run
-  the built server with the largest grid and map, full quotas, a crowded core and full memory.
+  length, on silence, on unread output and on memory, and shutting down.
+
+The scripts in test/, which need Linux, run the built server with the largest grid and map, full
+quotas, a crowded core and full memory. slow/links.py plays slow consoles on the real clock. It takes
+11 minutes, so it's run by hand.

@@ -11,8 +11,8 @@ const max_wait = 5s
 const bytes_per_cell = 64
 
 // A full quota of open queries, their answers and 16 MiB of unread commands take about 36 MiB, and
-// a full quota of zones 7 more. The rest keeps a full server under half of its memory, above which
-// a connection stops reading ahead.
+// a full quota of zones and a full backlog 9 more. The rest keeps a full server under half of its
+// memory, above which a connection stops reading ahead.
 const bytes_for_queries = 64 << 20
 
 pub type Rejection = too_large | full

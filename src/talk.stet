@@ -343,6 +343,10 @@ fn run_commands(edit backlog: Backlog, edit drill: Drill, edit output: Text) {
   }
 
   claim if succeeds { protocol.reply_to.calls.size == Backlog.next.calls.size }
+
+  // Only a row that's owed keeps a command waiting.
+  claim if not (old backlog).is_empty() and not (old drill).owes_times() { Backlog.next called }
+
   claim output.bytes == (old output).bytes + replies_so_far()
   claim drill.grid == old drill.grid
 
@@ -354,12 +358,21 @@ fn run_commands(edit backlog: Backlog, edit drill: Drill, edit output: Text) {
 
     if backlog.is_empty() or drill.owes_times() { return }
     command = backlog.next()
-
-    // A `times` is refused as revised just when an accepted source is behind it.
-    prove if command is :times(_) { backlog.cuts_map() == backlog.has_revision(drill) }
-    output.add(protocol.reply_to(command, edit drill, is_revised: backlog.cuts_map()))
+    output.add(run_command(command, backlog, edit drill))
     if ends_turn(command, started) { return }
   }
+}
+
+fn run_command(command: Command, behind: Backlog, edit drill: Drill) -> Text {
+  proved require not drill.owes_times()
+  proved require if command is :times(_) { behind.cuts_map() == behind.has_revision(drill) }
+
+  // A `times` is revised just when an accepted source is behind it.
+  claim before protocol.reply_to(_, before, is_revised) {
+    if command is :times(_) { is_revised == behind.has_revision(before) }
+  }
+
+  protocol.reply_to(command, edit drill, is_revised: behind.cuts_map())
 }
 
 fn ends_turn(command: Command, started: MonotonicTime) -> Bool {
