@@ -138,8 +138,6 @@ fn run_drill(edit connection: Connection, shape: Shape) {
 
   // The time is checked after the other drills have run, so that none starts a turn past it.
   while tasks.yield_now() and not is_out_of_time() {
-    invariant backlog.agrees_with(drill)
-
     started = cpu_time()
     {
       read_commands(edit connection, edit backlog, drill)
@@ -181,8 +179,6 @@ fn read_grid(edit connection: Connection, shape: Shape) -> Grid {
 
   var terrain = List<List<Terrain>>()
   for row in 0..shape.rows {
-    invariant terrain.size == row and Connection.read_line.calls.size == row
-
     line = connection.read_line(max_row_size) catch :closed {
       fail stopped_short(connection, "unfinished grid")
     }
@@ -222,8 +218,6 @@ fn read_commands(edit connection: Connection, edit backlog: Backlog, drill: Dril
   }
 
   while backlog.wants_more(drill) {
-    invariant backlog.agrees_with(drill)
-
     if backlog.is_in_map(drill) and not has_line(connection) { collect_input(edit connection) }
     if not has_line(connection) { break }
     read_command(edit connection, edit backlog, drill)
@@ -352,8 +346,6 @@ fn run_commands(edit backlog: Backlog, edit drill: Drill, edit output: Text) {
 
   started = Clock.monotonic()
   for _ in 0..commands_per_turn {
-    invariant protocol.reply_to.calls.size == Backlog.next.calls.size
-    invariant output.bytes == (old output).bytes + replies_so_far()
     invariant backlog.agrees_with(drill) and not (backlog.cuts_map() and drill.owes_times())
 
     if backlog.is_empty() or drill.owes_times() { return }

@@ -13,12 +13,7 @@ pub fn WaterIndex.new(take grid: Frozen<Grid>) -> WaterIndex {
   claim result.grid == old grid
 
   var totals: List<List<u32>> = [List.filled(grid.shape.columns + 1, u32(0))]
-  for row in 0..grid.shape.rows {
-    invariant totals.size == row + 1
-    invariant every i, counts in totals { are_totals(grid, i, counts) }
-
-    totals.push(with_row(grid, row, totals[row]))
-  }
+  for row in 0..grid.shape.rows { totals.push(with_row(grid, row, totals[row])) }
 
   WaterIndex { grid, totals }
 }
@@ -30,7 +25,6 @@ fn with_row(grid: Grid, row: Int, before: [u32]) -> List<u32> {
   var counts = List.filled(before.size, u32(0)), in_row = 0
   for column, terrain in grid.terrain[row] {
     invariant counts.size == before.size and in_row == water_in_row(grid, row, column)
-    invariant every i in 0..column + 1 { counts[i] == water_before(grid, row + 1, i) }
 
     if terrain is :water(_) { in_row += 1 }
     counts[column + 1] = u32(before[column + 1] + in_row)

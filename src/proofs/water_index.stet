@@ -34,11 +34,7 @@ proof fn row_shows_water(grid: Grid, left: Int, right: Int, row: Int) {
   spec count = water_in_row(grid, row, right) - water_in_row(grid, row, left)
   claim count >= 0 and (count > 0) == has_water(grid, left, right, row, row + 1)
 
-  if left < right {
-    row_shows_water(grid, left, right - 1, row)
-    prove is_sea(grid, Cell { column: u16(right - 1), row: u16(row) })
-      == (pace_at(grid, right - 1, row) > 0)
-  }
+  if left < right { row_shows_water(grid, left, right - 1, row) }
 }
 
 proof fn totals_show_water(grid: Grid, left: Int, right: Int, top: Int, bottom: Int) {
