@@ -217,9 +217,7 @@ fn read_commands(edit connection: Connection, edit backlog: Backlog, drill: Dril
     collect_input(edit connection)
   }
 
-  while backlog.wants_more(drill) {
-    if backlog.is_in_map(drill) and not has_line(connection) { collect_input(edit connection) }
-    if not has_line(connection) { break }
+  while backlog.wants_more(drill) and has_line(connection) {
     read_command(edit connection, edit backlog, drill)
   }
 }
@@ -241,6 +239,9 @@ fn read_command(edit connection: Connection, edit backlog: Backlog, drill: Drill
   }
 
   backlog.add(line, drill)
+
+  // A source behind the map may have arrived, and not be in the buffer yet.
+  if backlog.is_in_map(drill) and not has_line(connection) { collect_input(edit connection) }
 }
 
 // This doesn't wait.
