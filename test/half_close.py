@@ -1,0 +1,78 @@
+#!/usr/bin/env python3
+"""Sends the built server a batch in mid-calculation, and closes the sending side straight after."""
+import socket
+
+from harness import OCEAN, SIDE, Console, run
+
+STATIONS = [f"shore-station-{i:04}" for i in range(3000)]
+REVISION = "source 1990 1990 1990 1990\n"
+
+
+def asks(names):
+    return "".join(f"ask {name} 2000 2000\n" for name in names)
+
+
+def old_arrivals(names):
+    return [f"arrival {name} 1 14278.292" for name in ["far", *names]]
+
+
+def revised_arrivals(names):
+    return [f"revision 2 {len(names) + 1}", *(f"arrival {name} 2 71.391" for name in ["far", *names])]
+
+
+def play(batch, *replies):
+    with Console(OCEAN) as console:
+        console.send("ask far 2000 2000\nsource 0 0 0 0\n")
+        console.expect("revision 1 1")
+        console.send(batch)
+        console.socket.shutdown(socket.SHUT_WR)
+        console.expect(*replies)
+        assert console.lines.read() == ""
+
+
+def answers_from_the_revised_source(_server):
+    play(asks(STATIONS) + REVISION, *revised_arrivals(STATIONS))
+
+
+def answers_a_near_shore_first(_server):
+    play(asks(STATIONS) + "ask near 1 0\n", "arrival near 1 5.048", *old_arrivals(STATIONS))
+
+
+def cuts_a_map_short(_server):
+    batch = asks(STATIONS) + "".join(f"times {row}\n" for row in range(SIDE)) + REVISION
+    play(batch, *["refused times revised"] * SIDE, *revised_arrivals(STATIONS))
+
+
+def cuts_16_000_rows_short(_server):
+    play("times 2047\n" * 16_000 + REVISION, *["refused times revised"] * 16_000, *revised_arrivals([]))
+
+
+def forecasts_from_the_revised_source(_server):
+    play(
+        "watch cape 2047 2046 2047 2046\n" + asks(STATIONS) + REVISION,
+        "watching cape",
+        *revised_arrivals(STATIONS),
+        "landfall cape 2 399.792 2046 2046 new",
+        "complete 2",
+    )
+
+
+def moves_a_full_quota_to_the_revised_source(_server):
+    names = [f"{i:064}" for i in range(99_999)]
+    play(asks(names) + REVISION, *revised_arrivals(names))
+
+
+def reports_a_line_that_was_cut_off_after_the_answers(_server):
+    play(asks(STATIONS) + REVISION.rstrip(), *old_arrivals(STATIONS), "error unfinished line")
+
+
+if __name__ == "__main__":
+    run("1G", [
+        answers_from_the_revised_source,
+        answers_a_near_shore_first,
+        cuts_a_map_short,
+        cuts_16_000_rows_short,
+        forecasts_from_the_revised_source,
+        moves_a_full_quota_to_the_revised_source,
+        reports_a_line_that_was_cut_off_after_the_answers,
+    ])
