@@ -1,4 +1,5 @@
 // These tests run the real main on a simulated network and clock.
+import fake_net { Faults, Network }
 import net
 import tasks
 import server/scenarios { close, minute, send_sigterm, wait, write_bytes }
@@ -732,6 +733,45 @@ test "wherever a console stops sending, it gets all that it asked for, or else t
     expect output.cut_text("error ").1 == reason
     answers = ["\narrival ", "\nunreachable ", "\nrefused ask "].sum(start => output.count(start))
     expect reason is not none or answers == input.count("ask ")
+  })
+}
+
+type Kind = ask | source | watch | unwatch | times | status
+type Row = Int where 0 <= it < 4096
+type Count = Int where 1 <= it <= 600
+
+// Some lines of a batch, which are all the same.
+type Burst { kind: Kind, row: Row, count: Count }
+
+fn Burst.line(self) -> Text {
+  match @kind {
+    :ask => "ask port 0 {@row}"
+    :source => "source 0 {@row} 0 {@row}"
+    :watch => "watch z{@row % 2} 0 {@row} 0 4095"
+    :unwatch => "unwatch z{@row % 2}"
+    :times => "times {@row}"
+    :status => "status"
+  }
+}
+
+// The simulated network hides a close until the input before it is read, and a real one doesn't.
+// test/half_close.py has those cases.
+test "whatever a batch holds, closing the sending side changes no line and moves none" (
+  bursts: [Burst; 4],
+  is_padded: Bool,
+) {
+  batch = bursts.map(burst => {
+    line = burst.line().pad_end(if is_padded { 256 } else { 0 }) + "\n"
+    line.repeat(if burst.kind is :source { 1 } else { burst.count })
+  })
+
+  input = tall_channel() + "ask lake 0 4095\nsource 0 0 0 0\n" + batch.join("")
+  with_server(() => {
+    // The network holds a whole batch, so the server never has to wait for the rest of one.
+    Network.set_faults(Faults { ..fake_net.no_faults, buffer_bytes: 16 << 20 })
+    still_open = connect(input)
+    wait(1s)
+    expect finish(connect(input)) == finish(still_open)
   })
 }
 

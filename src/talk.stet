@@ -20,6 +20,9 @@ const command_time_per_turn = 1ms
 // A console may send this much before it reads any answers, which covers a full quota of queries.
 const max_unread_input = 16 << 20
 
+// In mid-calculation, the server looks this far for the end of a line.
+const max_partial_line = 64 << 10
+
 // A console's system can report its reading in steps of 360 KB, which take six minutes at 1 KB/s.
 const unread_output_timeout = 10m
 const delivery_check_interval = 100ms
@@ -196,6 +199,15 @@ fn stopped_short(connection: Connection, reason: Str) -> BadInput {
   BadInput { reason: if connection.buffered_size() > 0 { cut_off_reason } else { reason } }
 }
 
+// No line is left to read. The socket has nothing more for now, or has been read to its end, or the
+// next line is far too long.
+spec fn has_caught_up(connection: Connection) -> Bool {
+  not has_line(connection)
+    and (last Net.peek returned :quiet
+      or Connection.fill_buffer failed :closed
+      or connection.buffered_size() >= max_partial_line)
+}
+
 // Reads commands that have arrived, and waits for one only if there's nothing else to do. So
 // whatever waits for the wave is still answered after the console has closed its sending side, or
 // after SIGTERM.
@@ -203,8 +215,9 @@ fn read_commands(edit connection: Connection, edit backlog: Backlog, drill: Dril
   proved require backlog.agrees_with(drill)
   claim backlog.agrees_with(drill)
 
-  // A `times` goes ahead only once the lines behind it have been read, as far as the limit.
-  claim if succeeds and backlog.wants_more(drill) { not has_line(connection) }
+  // The wave or a `times` goes ahead only once the lines that have arrived are read, as far as the
+  // limit.
+  claim if succeeds and backlog.wants_more(drill) { has_caught_up(connection) }
 
   if backlog.is_empty() and not drill.has_work() {
     connection.mark_idle()

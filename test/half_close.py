@@ -1,5 +1,6 @@
 #!/usr/bin/env python3
 """Sends the built server a batch in mid-calculation, and closes the sending side straight after."""
+import random
 import socket
 
 from harness import OCEAN, SIDE, Console, run
@@ -66,6 +67,49 @@ def reports_a_line_that_was_cut_off_after_the_answers(_server):
     play(asks(STATIONS) + REVISION.rstrip(), *old_arrivals(STATIONS), "error unfinished line")
 
 
+def draw_batch(rng):
+    """Returns up to 16,000 commands of every kind and then the revision, and all that they should get.
+
+    The queries are far from the old sources, so none is answered unless a command is kept waiting.
+    """
+    commands, replies, names, revision = [], [], [], 1
+    for _ in range(rng.randint(1, 7)):
+        count = rng.choice([1, 255, 257, 2000])
+        match rng.choice(["ask", "refused", "source", "watch", "times", "status"]):
+            case "ask":
+                more = [f"q{len(names) + i}" for i in range(count)]
+                names += more
+                commands += asks(more).splitlines()
+            case "refused":
+                commands += ["source 2047 2046 2047 2046"] * count
+                replies += ["refused source on-land"] * count
+            case "source":
+                revision += 1
+                commands += ["source 0 0 0 0"]
+                replies += [f"revision {revision} {len(names) + 1}"]
+            case "watch":
+                commands += ["watch cape 2047 2046 2047 2046", "unwatch cape"] * (count // 2)
+                replies += ["watching cape", "unwatched cape", f"complete {revision}"] * (count // 2)
+            case "times":
+                commands += [f"times {rng.randrange(SIDE)}"] * count
+                replies += ["refused times revised"] * count
+            case "status":
+                commands += ["status"] * count
+                replies += [f"status {revision} {len(names) + 1}"] * count
+
+    replies += [f"revision {revision + 1} {len(names) + 1}"]
+    replies += [f"arrival {name} {revision + 1} 71.391" for name in ["far", *names]]
+    width, ending = rng.choice([0, 100, 256]), rng.choice(["\n", "\r\n"])
+    return "".join(command.ljust(width) + ending for command in commands) + REVISION, replies
+
+
+def serves_any_batch_in_mid_calculation(_server):
+    for seed in range(40):
+        print(f"seed {seed}")
+        batch, replies = draw_batch(random.Random(seed))
+        play(batch, *replies)
+
+
 if __name__ == "__main__":
     run("1G", [
         answers_from_the_revised_source,
@@ -75,4 +119,5 @@ if __name__ == "__main__":
         forecasts_from_the_revised_source,
         moves_a_full_quota_to_the_revised_source,
         reports_a_line_that_was_cut_off_after_the_answers,
+        serves_any_batch_in_mid_calculation,
     ])
