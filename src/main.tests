@@ -638,7 +638,9 @@ test "behind any map, a source gets its turn before the old wave goes further" {
 
     // A source's own turn takes its wave almost this far.
     _ = send("a", "ask port 0 1100\n")
-    expect send("a", "source 0 0 0 0\n{map}{between}source 0 1099 0 1099\n")
+    _ = write_bytes("a", "source 0 0 0 0\n{map}{between}source 0 1099 0 1099\n", 0s)
+    wait(1s)  // The end of it takes a moment to arrive.
+    expect send("a", "")
       == "revision 1 1001\n"
         + long_answer().repeat(1000)
         + "refused times revised\n".repeat(rows)
