@@ -57,7 +57,7 @@ pub fn Backlog.cuts_map(self) -> Bool { @end is :cutting_source }
 fn Backlog.ends_in_source(self) -> Bool { @commands.last() is some(:source(_, _)) }
 
 // True if a `times` has been read and has no reply yet.
-pub fn Backlog.is_in_map(self, drill: Drill) -> Bool { @times_count > 0 or drill.owes_times() }
+fn Backlog.is_in_map(self, drill: Drill) -> Bool { @times_count > 0 or drill.owes_times() }
 
 pub fn Backlog.wants_more(self, drill: Drill) -> Bool {
   @end is :open

@@ -36,8 +36,6 @@ const shutdown_grace = 9s
 const too_long_reason = "line too long"
 const cut_off_reason = "unfinished line"
 
-const never_woken = tasks.Notify.new()
-
 pub const options: listener.Options = listener.Options {
   files_per_connection: 0,
   read_timeout: 60s,
@@ -226,11 +224,11 @@ fn read_commands(edit connection: Connection, edit backlog: Backlog, drill: Dril
       if drill.owes_warnings() { fail stopped_short(connection, "no source") }
       fail EndReason.closed
     }
-  } else {
-    collect_input(edit connection)
+  } else if not backlog.wants_more(drill) and Net.peek(connection.socket) is :broken {
+    fail EndReason.aborted  // No read would show that the console has left.
   }
 
-  while backlog.wants_more(drill) and has_line(connection) {
+  while backlog.wants_more(drill) and collect_line(edit connection) {
     read_command(edit connection, edit backlog, drill)
   }
 }
@@ -252,14 +250,34 @@ fn read_command(edit connection: Connection, edit backlog: Backlog, drill: Drill
   }
 
   backlog.add(line, drill)
-
-  // A source behind the map may have arrived, and not be in the buffer yet.
-  if backlog.is_in_map(drill) and not has_line(connection) { collect_input(edit connection) }
 }
 
-// This doesn't wait.
-fn collect_input(edit connection: Connection) {
-  _ = connection.wait_for(never_woken, 0s, () => false)
+// Buffers the next line if all of it has arrived, and never waits. `Connection.wait_for` won't do,
+// since it stops reading once the console has closed its sending side, whatever is left unread.
+fn collect_line(edit connection: Connection) -> Bool {
+  claim if succeeds {
+    if result { has_line(connection) } else { has_caught_up(connection) }
+  }
+
+  while not has_line(connection) {
+    if connection.buffered_size() >= max_partial_line { return false }
+    match Net.peek(connection.socket) {
+      :has_input => connection.fill_buffer() catch e {
+        match e {
+          :closed => return has_line(connection)
+
+          // To the listener, all the input since the last output is one request, with a time limit.
+          // A long calculation can use that up, which isn't the console's fault.
+          :idle => connection.mark_idle()
+          else => fail e
+        }
+      }
+      :quiet => return false
+      :broken => fail EndReason.aborted
+    }
+  }
+
+  true
 }
 
 // The refusal of the `times` that was waiting, if it has been cut short.

@@ -4,6 +4,7 @@ import contextlib
 import itertools
 import os
 import socket
+import struct
 import time
 from concurrent.futures import ThreadPoolExecutor
 
@@ -97,6 +98,21 @@ def gives_a_drill_its_share_of_the_core(server, grid, commands):
         assert is_mostly_fair(tries()), f"beside {commands[:40]!r}: {pairs}"
 
 
+def stops_calculating_for_a_console_that_was_reset(server, commands):
+    def is_prompt():
+        with Console(OCEAN) as console:
+            quarter_of_ocean = time_to_reach_mid_ocean(server, console)
+            console.send(f"source 0 0 0 0\nask lake {LAST} {LAST}\n{commands}")
+            console.expect("revision 2 0")
+            time.sleep(0.02)  # This lets the server read them.
+            console.socket.setsockopt(socket.SOL_SOCKET, socket.SO_LINGER, struct.pack("ii", 1, 0))
+        left = cpu_seconds(server)
+        wait_until_idle(server)
+        return cpu_seconds(server) - left < quarter_of_ocean
+
+    assert is_mostly_fair(is_prompt() for _ in itertools.count()), f"after {commands[:40]!r}"
+
+
 LAND = f"grid {SIDE} {SIDE} 1000\n" + ("0 " * SIDE + "\n") * SIDE
 
 # Each kind of command, at its most costly.
@@ -121,3 +137,7 @@ if __name__ == "__main__":
     tells_a_starved_drill_from_a_noisy_machine()
     for grid, commands in FLOODS:
         run("2G", [gives_a_drill_its_share_of_the_core], grid, commands)
+
+    # In the last two, the server has stopped reading.
+    for commands in ["", "times 0\noops\n", "times 0\n" * 17_000]:
+        run("2G", [stops_calculating_for_a_console_that_was_reset], commands)
