@@ -24,6 +24,9 @@ None.
     accepted.
 17. Within 16,000 commands, a `times` never keeps a received source waiting for the old wave or for
     further rows.
+18. No command waits longer for the wave because the console has closed its sending side.
+19. A console that closes its sending side still gets every reply, answer, forecast and row that it's
+    owed, once and in order.
 
 ## Other rules that a user would notice
 - A connection has one grid. Another grid needs another connection.

@@ -64,8 +64,9 @@ square. A depth is in meters below sea level, so **0 or less is land**. Columns 
   `off-grid`, `on-land` (the query's cell, or the whole source) or `too-many` (open queries).
 - `error REASON` ends the connection, as after a line that can't be read. Open queries and waiting
   zones then get no answer, which doesn't mean that they're safe.
-- A console that closes its sending side still gets its answers, forecasts and times. If it stopped
-  short, any replies are followed by one error. That's `unfinished line` in mid-line, or else
+- Closing the sending side only says that no more commands are coming. Those already sent are served
+  just as promptly, and the console still gets its answers, forecasts and times. If it stopped short,
+  any replies are followed by one error. That's `unfinished line` in mid-line, or else
   `unfinished grid` in mid-grid, or else `no source` if a query is open or a zone is watched and no
   source was accepted.
 - At shutdown the last line is `error the server is shutting down`. A console that reads slowly, or has
@@ -200,6 +201,9 @@ The lines:
 - The server works in turns, of some commands and then some steps. Each turn hands all of its replies,
   answers, forecasts and times to the connection, once and in order. It takes a step if there's one to
   take, unless a source is cutting a map short.
+- Before each turn, the server reads commands until it has no room for more, or no whole line is left
+  in the socket, whether or not the console has closed its sending side. It looks 64 KiB ahead for the
+  end of a line. How much room it has is only tested.
 
 No index or arithmetic in this project's code can fail. That leaves out two things, which are checked
 at run time and would end just that connection: the count of revisions, and that the memory limit is
@@ -217,11 +221,12 @@ don't show that the connection stays open, or that turns keep coming. So these a
   server on a simulated network, and what comes back is compared with a separate model.
 - That the nearest shores are answered first, and that a turn doesn't wait for input while the wave
   has work.
-- That commands are served in mid-calculation, and that other consoles get their share of the core.
+- That commands are served in mid-calculation, as promptly after the sending side is closed as before,
+  and that other consoles get their share of the core.
 - That a source is seen from 16,000 commands before it.
 - The `ready` and `error` lines, that the quota of open queries is 100,000, the limits on a line's
   length, on silence, on unread output and on memory, and shutting down.
 
 The scripts in test/, which need Linux, run the built server with the largest grid and map, full
-quotas, a crowded core and full memory. slow/links.py plays slow consoles on the real clock. It takes
-11 minutes, so it's run by hand.
+quotas, batches that end in a close, a crowded core and full memory. slow/links.py plays slow consoles
+on the real clock. It takes 11 minutes, so it's run by hand.

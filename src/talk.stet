@@ -116,6 +116,9 @@ fn run_drill(edit connection: Connection, shape: Shape) {
   claim before read_grid(_, read_shape) { read_shape == shape and read_grid never called }
   claim before take_turn(_, _, drill) { last read_grid returned grid and drill.grid == grid }
 
+  // Every turn first reads the commands that have arrived.
+  claim before take_turn(_, _, _) { read_commands.calls.size == take_turn.calls.size + 1 }
+
   // There's one drill, and only a turn changes it.
   claim Drill.new.calls.size <= 1
   claim never uses Drill.advance except [take_turn]
