@@ -5,28 +5,21 @@ None.
 
 ## Rules that must always hold
 1. The wave never crosses land, not even between two land cells that touch at a corner.
-2. A location that hasn't been calculated yet is never reported as unreachable.
-3. Every answer names the source revision that it used, and is right for that source.
+2. No place is called safe by mistake. A location or a shore that hasn't been calculated yet is never
+   reported as `unreachable` or `no-landfall`, and a query on land is refused instead.
+3. Every answer, forecast and row names the source revision that it used, and is right for that
+   source, with the grid and the commands just as the console sent them. So the wave reaches no part
+   of a shore before its forecast says, and a time in a row is the one that `ask` gives for that cell.
 4. An arrival time is that of the quickest way through the water, and deeper water is faster.
-5. Every accepted query is answered once. A revised source loses none and repeats none.
+5. Nothing that a console is owed is lost, repeated or sent out of order, even if it revises the source,
+   reads a map or closes its sending side. Every accepted query is answered once, and every `times`
+   gets one reply. When `complete N` is sent, every watched zone has had one forecast for revision N.
 6. A query is answered as soon as the wave reaches it, without waiting for the rest of the ocean.
-7. A query on land is refused, and is never reported as unreachable.
-8. A calculation ends, so once there's a source that isn't revised, every open query gets its answer.
-9. An answer is worked out from the grid and the commands just as the console sent them.
-10. When `complete N` is sent, every watched zone has had exactly one forecast for revision N.
-11. A forecast is right for the revision that it names: the wave reaches no part of that shore sooner.
-12. A zone whose shore isn't yet calculated is never reported as `no-landfall`.
-13. A time in a `times` line is the one that `ask` gives for that cell, in the revision that the line
-    names.
-14. Reading times loses no answer or forecast, and repeats none.
-15. No row goes ahead of an answer or forecast that was asked for before it.
-16. Every `times` gets one reply, in order, and is refused as `revised` only for a later source that's
-    accepted.
-17. Within 16,000 commands, a `times` never keeps a received source waiting for the old wave or for
-    further rows.
-18. No command waits longer for the wave because the console has closed its sending side.
-19. A console that closes its sending side still gets every reply, answer, forecast and row that it's
-    owed, once and in order.
+7. A calculation ends, so once there's a source that isn't revised, every open query gets its answer.
+8. No row goes ahead of an answer or forecast that was asked for before it.
+9. Within 16,000 commands, a `times` never keeps a received source waiting for the old wave or for
+   further rows. It's refused as `revised` only for a later source that's accepted.
+10. No command waits longer for the wave because the console has closed its sending side.
 
 ## Other rules that a user would notice
 - A connection has one grid. Another grid needs another connection.
@@ -45,13 +38,10 @@ None.
 - Unwatching the last zone brings `complete` if it was waiting, though no zone is then left.
 - Times are rounded down: a meter's to the nanosecond, each step's to the microsecond and an answer's
   to the millisecond.
-- A last line with no line ending isn't run. It gets `error unfinished line`.
 - A grid has ten minutes to arrive. It waits up to 5 s for memory, and then gets
   `error the server is full`.
 - A console that leaves its output unread for too long is reset, with no `error` line.
-- At SIGTERM, open queries, waiting zones and a waiting `times` get about 9 s to be answered, and the
-  console is then sent `error the server is shutting down`. One that reads slowly or has stopped reading
-  may miss that line, and must discard a last line with no line ending.
+- At SIGTERM, open queries, waiting zones and a waiting `times` get about 9 s to be answered.
 - A console whose grid or command is rejected has up to ten minutes to finish sending, and can then
   read the reason.
 - Busy drills on one core get about equal shares of it, whatever commands they send.
