@@ -818,3 +818,55 @@ test "a console that pauses for minutes gets all of its output, whether or not i
     expect output + finish(socket) == "ready\nrevision 1 0\n" + replies.repeat(4)
   })
 }
+
+// Sends all of the commands on the coast in one go, and returns all the lines that they get.
+fn expect_on_coast(commands: Str, replies: [Str]) {
+  with_server(() => {
+    socket = connect(coast)
+    expect receive(socket) == "ready\n"
+    expect Net.write(socket, commands) is :sent
+    expect finish(socket).lines() == replies
+  })
+}
+
+test "a query and a zone may share a cell and a name, and the query is answered first" {
+  expect_on_coast("watch town 3 1 3 1\nask town 2 1\nsource 0 0 0 0\n", [
+    "watching town",
+    "revision 1 1",
+    "arrival town 1 147.114",
+    "landfall town 1 147.114 2 1 new",
+    "complete 1",
+  ])
+}
+
+test "at the end of a wave come the zones, the queries, the row and then the commands behind it" {
+  commands = "ask pond 4 2\nwatch lake 5 2 5 2\nsource 0 0 0 0\ntimes 2\n"
+    + "watch mere 4 1 4 1\nunwatch lake\n"
+  expect_on_coast(commands, [
+    "watching lake",
+    "revision 1 1",
+    "no-landfall lake 1",
+    "complete 1",
+    "unreachable pond 1",
+    "times 2 1 100.963 132.328 327.662 land unreachable land",
+    "watching mere",
+    "no-landfall mere 1",
+    "complete 1",
+    "unwatched lake",
+  ])
+}
+
+test "a source across land starts a wave in both waters" {
+  expect_on_coast("source 5 2 2 2\ntimes 2\n", [
+    "revision 1 0",
+    "times 2 1 256.270 195.333 0.000 land 0.000 land",
+  ])
+}
+
+test "a map whose last line is cut off gets the rows before it, and then the reason" {
+  expect_on_coast("source 0 0 0 0\ntimes 0\ntimes 1", [
+    "revision 1 0",
+    "times 0 1 0.000 50.481 126.204 336.324 land land",
+    "error unfinished line",
+  ])
+}

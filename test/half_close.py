@@ -67,6 +67,14 @@ def reports_a_line_that_was_cut_off_after_the_answers(_server):
     play(asks(STATIONS) + REVISION.rstrip(), *old_arrivals(STATIONS), "error unfinished line")
 
 
+def ends_the_drill_at_a_long_line_without_waiting_for_the_wave(_server):
+    play("status\n" + "x" * 300 + "\n", "status 1 1", "error line too long")
+
+
+def answers_first_if_the_end_of_a_long_line_is_out_of_sight(_server):
+    play("status\n" + "x" * 100_000, "status 1 1", *old_arrivals([]), "error line too long")
+
+
 def draw_batch(rng):
     """Returns up to 16,000 commands of every kind and then the revision, and all that they should get.
 
@@ -119,5 +127,7 @@ if __name__ == "__main__":
         forecasts_from_the_revised_source,
         moves_a_full_quota_to_the_revised_source,
         reports_a_line_that_was_cut_off_after_the_answers,
+        ends_the_drill_at_a_long_line_without_waiting_for_the_wave,
+        answers_first_if_the_end_of_a_long_line_is_out_of_sight,
         serves_any_batch_in_mid_calculation,
     ])

@@ -89,6 +89,19 @@ def answers_from_a_revised_source_that_was_sent_behind_a_row(_server):
         assert row.startswith("times 1990 2 10045.892 10040.843 ") and len(row.split()) == 3 + SIDE
 
 
+def runs_the_commands_between_a_row_and_the_source_that_cuts_it_short(_server):
+    with Console(OCEAN) as console:
+        console.send("ask near 1 0\nsource 0 0 0 0\n")
+        console.expect("revision 1 1", "arrival near 1 5.048")
+        console.send(
+            "times 2047\nask again 1 0\nask far 2000 2000\nwatch cape 2047 2046 2047 2046\n"
+            "source 1990 1990 1990 1990\n"
+        )
+        console.socket.shutdown(socket.SHUT_WR)
+        console.expect("refused times revised", "arrival again 1 5.048", "watching cape", "revision 2 1")
+        console.expect("arrival far 2 71.391", "landfall cape 2 399.792 2046 2046 new", "complete 2", "")
+
+
 def cuts_a_map_short_on_a_slow_link(_server):
     with Console(OCEAN) as console:
         console.send("source 0 0 0 0\n" + EVERY_ROW)
@@ -146,6 +159,7 @@ if __name__ == "__main__":
         sends_warnings_before_the_map_that_was_asked_for_after_them,
         holds_a_calculated_row_until_an_earlier_query_is_answered,
         answers_from_a_revised_source_that_was_sent_behind_a_row,
+        runs_the_commands_between_a_row_and_the_source_that_cuts_it_short,
         cuts_a_map_short_on_a_slow_link,
         cuts_nothing_for_a_source_that_is_refused_or_behind_a_bad_line,
     ])
