@@ -2,9 +2,8 @@
 // far ahead, to see whether a source is coming that cuts it short.
 import ./drill { Drill }
 import ./lines
+import ./pacing { commands_per_turn }
 import ./protocol { BadInput, Command }
-
-pub const commands_per_turn = 256
 
 // A source is seen from this many commands before it, which is nearly four of the tallest maps.
 const lookahead = 16_000

@@ -11,7 +11,9 @@ import cores
 import net
 import tasks
 import server/listener
+import ./goodbye
 import ./talk
+import ./timeouts
 
 data Options is cli.Cli {
   listen: net.Address,  // where consoles connect
@@ -24,10 +26,10 @@ fn main() {
     has_listened = listener.serve(
       address.host,
       address.port,
-      talk.options,
+      timeouts.options,
       port => Console.line("listening on {address.line_with_port(port)}"),
       connection => talk.handle_connection(edit connection),
-      talk.send_goodbye,
+      goodbye.send_goodbye,
     )
     if not has_listened { tasks.quit(1) }
   })

@@ -1,5 +1,9 @@
 // A calculation takes no time in a scene, so here sleeps stand for a long one.
+import tasks
 import server/scenarios { minute, wait }
+import ./goodbye { send_goodbye }
+import ./sending { send }
+import ./timeouts { options }
 
 with scenarios
 
