@@ -3,7 +3,7 @@ import net
 import server/listener { Connection, EndReason }
 import ./backlog { Backlog }
 import ./drill { Drill }
-import ./goodbye { stopped_short, too_long_reason }
+import ./goodbye { StoppedShort, too_long_reason }
 import ./protocol { BadInput, max_command_size }
 
 // In mid-calculation, the server looks this far for the end of a line.
@@ -33,7 +33,7 @@ pub fn read_commands(edit connection: Connection, edit backlog: Backlog, drill: 
     connection.mark_idle()
     read_command(edit connection, edit backlog, drill) catch :closed {
       // If there were a source, these would have been work for the wave.
-      if drill.owes_warnings() { fail stopped_short(connection, "no source") }
+      if drill.owes_warnings() { fail StoppedShort.before_source }
       fail EndReason.closed
     }
   } else if not backlog.wants_more(drill) and Net.peek(connection.socket) is :broken {

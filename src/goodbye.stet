@@ -1,14 +1,14 @@
 // What a console is told when its connection ends.
 import net
-import server/listener { Connection, EndReason }
-import ./protocol { BadInput, error_line }
+import server/listener { EndReason }
+import ./protocol { error_line }
 
 pub const too_long_reason = "line too long"
-pub const cut_off_reason = "unfinished line"
 
-// The error for a console that closed its sending side too soon. A line that's cut off comes first.
-pub fn stopped_short(connection: Connection, reason: Str) -> BadInput {
-  BadInput { reason: if connection.buffered_size() > 0 { cut_off_reason } else { reason } }
+// The console closed its sending side too soon.
+pub table StoppedShort | reason: Str {
+  in_mid_grid          | "unfinished grid"
+  before_source        | "no source"
 }
 
 // The listener calls this whenever a connection ends, unless handle_connection returned normally.

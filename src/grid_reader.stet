@@ -1,6 +1,6 @@
 // Reads a grid's rows from the connection.
 import server/listener { Connection }
-import ./goodbye { stopped_short }
+import ./goodbye { StoppedShort }
 import ./grid { Grid, Shape, Terrain }
 import ./lines
 import ./protocol { BadInput, max_row_size }
@@ -16,10 +16,7 @@ pub fn read_grid(edit connection: Connection, shape: Shape) -> Grid {
 
   var terrain = List<List<Terrain>>()
   for row in 0..shape.rows {
-    line = connection.read_line(max_row_size) catch :closed {
-      fail stopped_short(connection, "unfinished grid")
-    }
-
+    line = connection.read_line(max_row_size) catch :closed { fail StoppedShort.in_mid_grid }
     terrain.push(protocol.parse_row(line, shape.columns) catch bad {
       fail BadInput { reason: "row {row}: {bad.reason}" }
     })

@@ -5,7 +5,7 @@ import ./admission
 import ./backlog { Backlog }
 import ./command_reader { read_command, read_commands }
 import ./drill { Drill }
-import ./goodbye { cut_off_reason, too_long_reason }
+import ./goodbye { StoppedShort, too_long_reason }
 import ./grid { Shape }
 import ./grid_reader { read_grid }
 import ./lines
@@ -26,8 +26,10 @@ pub fn handle_connection(edit connection: Connection) fails EndReason {
       BadInput(bad) => bad.reason
       EndReason(:too_long) => too_long_reason
 
-      // The line may have been cut off in the middle of a number, so it isn't run.
-      EndReason(:closed) if connection.buffered_size() > 0 => cut_off_reason
+      // A line that's cut off comes before any other reason. It may end in the middle of a number,
+      // so it isn't run.
+      EndReason(:closed) | StoppedShort(_) if connection.buffered_size() > 0 => "unfinished line"
+      StoppedShort(short) => short.reason
       EndReason(:closed) => return finish_output(connection.socket)
       EndReason(reason) => fail reason
     }
