@@ -9,6 +9,28 @@ import ./protocol { BadInput, max_command_size }
 // In mid-calculation, the server looks this far for the end of a line.
 const max_partial_line = 64 << 10
 
+// Waits for a command only if there's nothing else to do. So whatever waits for the wave is still
+// answered after the console has closed its sending side, or after SIGTERM.
+pub fn wait_if_idle(edit connection: Connection, edit backlog: Backlog, drill: Drill) {
+  proved require backlog.agrees_with(drill)
+  claim backlog.agrees_with(drill)
+
+  if not backlog.is_empty() or drill.has_work() { return }
+  connection.mark_idle()
+  read_command(edit connection, edit backlog, drill) catch :closed {
+    // If there were a source, these would have been work for the wave.
+    if drill.owes_warnings() { fail StoppedShort.before_source }
+    fail EndReason.closed
+  }
+}
+
+// While the backlog takes no more commands, no read would show that the console has left.
+pub fn check_for_reset(connection: Connection, backlog: Backlog, drill: Drill) {
+  if not backlog.wants_more(drill) and Net.peek(connection.socket) is :broken {
+    fail EndReason.aborted
+  }
+}
+
 // No line is left to read. The socket has nothing more for now, or has been read to its end, or the
 // next line is far too long.
 spec fn has_caught_up(connection: Connection) -> Bool {
@@ -18,9 +40,7 @@ spec fn has_caught_up(connection: Connection) -> Bool {
       or connection.buffered_size() >= max_partial_line)
 }
 
-// Reads commands that have arrived, and waits for one only if there's nothing else to do. So
-// whatever waits for the wave is still answered after the console has closed its sending side, or
-// after SIGTERM.
+// Reads the commands that have arrived, and never waits.
 pub fn read_commands(edit connection: Connection, edit backlog: Backlog, drill: Drill) {
   proved require backlog.agrees_with(drill)
   claim backlog.agrees_with(drill)
@@ -28,17 +48,6 @@ pub fn read_commands(edit connection: Connection, edit backlog: Backlog, drill: 
   // The wave or a `times` goes ahead only once the lines that have arrived are read, as far as the
   // limit.
   claim if succeeds and backlog.wants_more(drill) { has_caught_up(connection) }
-
-  if backlog.is_empty() and not drill.has_work() {
-    connection.mark_idle()
-    read_command(edit connection, edit backlog, drill) catch :closed {
-      // If there were a source, these would have been work for the wave.
-      if drill.owes_warnings() { fail StoppedShort.before_source }
-      fail EndReason.closed
-    }
-  } else if not backlog.wants_more(drill) and Net.peek(connection.socket) is :broken {
-    fail EndReason.aborted  // No read would show that the console has left.
-  }
 
   while backlog.wants_more(drill) and collect_line(edit connection) {
     read_command(edit connection, edit backlog, drill)

@@ -3,7 +3,7 @@ import tasks
 import server/listener { Connection, EndReason }
 import ./admission
 import ./backlog { Backlog }
-import ./command_reader { read_command, read_commands }
+import ./command_reader { check_for_reset, read_command, read_commands, wait_if_idle }
 import ./drill { Drill }
 import ./goodbye { StoppedShort, too_long_reason }
 import ./grid { Shape }
@@ -89,6 +89,8 @@ fn run_drill(edit connection: Connection, shape: Shape) {
   while tasks.yield_now() and not is_out_of_time() {
     started = cpu_time()
     {
+      check_for_reset(connection, backlog, drill)
+      wait_if_idle(edit connection, edit backlog, drill)
       read_commands(edit connection, edit backlog, drill)
       take_turn(edit connection, edit backlog, edit drill)
     } catch e {
