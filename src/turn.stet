@@ -49,15 +49,9 @@ pub fn take_turn(edit connection: Connection, edit backlog: Backlog, edit drill:
   claim before protocol.reply_to(_, _, _) { Drill.advance never called and send never called }
   claim before Drill.advance(_) { send never called }
 
-  // Nothing else is sent, and nothing else changes the drill.
+  // Nothing else is sent, and the drill isn't replaced. `run_drill` rules out other changes to it.
   claim never uses Connection.send_while_reading except [send]
   claim never uses Connection.send except [send]
-  claim never uses Drill.ask except [protocol.reply_to]
-  claim never uses Drill.revise except [protocol.reply_to]
-  claim never uses Drill.watch except [protocol.reply_to]
-  claim never uses Drill.unwatch except [protocol.reply_to]
-  claim never uses Drill.read_times except [protocol.reply_to]
-  claim never uses Drill.drop_row except [protocol.cut_row]
   claim never uses Drill.new
 
   // A waiting row is cut short only for an accepted source, and never keeps one waiting for the
