@@ -19,7 +19,7 @@ pub fn wait_if_idle(edit connection: Connection, edit backlog: Backlog, drill: D
   connection.mark_idle()
   read_command(edit connection, edit backlog, drill) catch :closed {
     // If there were a source, these would have been work for the wave.
-    if drill.owes_warnings() { fail StoppedShort.before_source }
+    if drill.owes_answers_or_forecasts() { fail StoppedShort.before_source }
     fail EndReason.closed
   }
 }

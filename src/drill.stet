@@ -1,5 +1,5 @@
-// One console's drill: its latest source, and the queries, zones and row of times that wait for
-// that source's wave.
+// One console's drill: its latest source, and the queries, zones and `times` that wait for that
+// source's wave.
 part drill_spec
 
 import ./grid { Area, Cell, Grid }
@@ -19,7 +19,7 @@ pub data Answer { names: List<Text>, cell: Cell, revision: Size, outcome: Outcom
 // Forecasts to send, and then the revision that has just become complete, if any.
 pub data Bulletin { forecasts: List<Forecast> = [], completed: Size? = none }
 
-// A row of the map, from column 0.
+// The reply to a `times`, with a reading for each cell of its row from column 0.
 pub data Times { row: u16, revision: Size, readings: List<Reading> = [] }
 
 pub data Progress { answer: Answer? = none, bulletin: Bulletin = Bulletin {}, times: Times? = none }
@@ -44,7 +44,7 @@ pub unique type Drill {
   open: Map<Cell, List<Text>> = Map(),
   pub readonly open_count: Size = 0,
   pub readonly zones: Zones = Zones(),
-  partial_times: Times? = none,  // The row that a `times` waits for, as far as it has been read.
+  owed_times: Times? = none,  // The reply to a waiting `times`, as far as it has been read.
   sources: ProofOnly<List<Area>> = proof_only([]),  // The source of each revision so far.
 }
   claim @water.grid == @grid
@@ -76,8 +76,8 @@ pub unique type Drill {
     }
   }
 
-  // A row is read from the latest wave, and never past a cell that hasn't been calculated.
-  claim if @partial_times is some(times) {
+  // A `times` is read from the latest wave, and never past a cell that hasn't been calculated.
+  claim if @owed_times is some(times) {
     @wave is some(wave)
       and times.revision == @revision
       and times.row < @grid.shape.rows
@@ -189,36 +189,40 @@ pub fn Drill.unwatch(edit self, name: Str) -> Bulletin fails Refusal {
   Bulletin { completed: if is_complete { @revision } else { none } }
 }
 
-// Returns the row if it has been calculated and no warning has to go first. Otherwise it's owed
-// until `advance` returns it.
+// Returns the times if their row has been calculated, and no answer or forecast has to go first.
+// Otherwise they're owed until `advance` returns them.
 pub fn Drill.read_times(edit self, row: Int, is_revised: Bool = false) -> Times? fails Refusal {
   proved require not @owes_times()
   claim if (old self).times_refusal(row, is_revised) is some(why) { fails why } else { succeeds }
   claim if fails or result is not none { identical(self, old self) }
-  claim if succeeds { (result is not none) == (old self).is_row_due(row) }
+  claim if succeeds { (result is not none) == (old self).is_times_due(row) }
   claim if succeeds and result is some(times) { times.row == row and @stands_by_times(times) }
-  claim if succeeds and result is none { @has_started_row(old self, row) }
+  claim if succeeds and result is none { @has_started_times(old self, row) }
 
   start = locate(@grid, Position { column: 0, row })
   wave = @wave else fail Refusal.no_source
   if is_revised { fail Refusal.revised }
   var times = Times { row: start.row, revision: @revision }
   wave.read_row(times.row, edit times.readings)
-  if times.readings.size == @grid.shape.columns and not @owes_warnings() { return times }
-  @partial_times = times
+  if times.readings.size == @grid.shape.columns and not @owes_answers_or_forecasts() {
+    return times
+  }
+
+  @owed_times = times
   none
 }
 
-pub fn Drill.drop_row(edit self) {
-  claim @has_dropped_row(old self)
+pub fn Drill.drop_times(edit self) {
+  claim @has_dropped_times(old self)
 
-  @partial_times = none
+  @owed_times = none
 }
 
-pub fn Drill.owes_times(self) -> Bool { @partial_times is not none }
+pub fn Drill.owes_times(self) -> Bool { @owed_times is not none }
 
-// A warning is a query's answer or a zone's forecast.
-pub fn Drill.owes_warnings(self) -> Bool { not @open.is_empty() or @zones.has_waiting() }
+pub fn Drill.owes_answers_or_forecasts(self) -> Bool {
+  not @open.is_empty() or @zones.has_waiting()
+}
 
 fn locate(grid: Grid, position: Position) -> Cell fails Refusal {
   grid.cell_at(position.column, position.row) else fail Refusal.off_grid
@@ -229,7 +233,7 @@ fn locate(grid: Grid, position: Position) -> Cell fails Refusal {
 pub fn Drill.has_work(self) -> Bool {
   claim result == (@revision > 0 and (@open_count > 0 or @zones.has_waiting() or @owes_times()))
 
-  @wave is not none and (@owes_warnings() or @owes_times())
+  @wave is not none and (@owes_answers_or_forecasts() or @owes_times())
 }
 
 // Does one small piece of work, and returns what it led to.
@@ -263,31 +267,29 @@ pub fn Drill.advance(edit self) -> Progress {
   claim (result.bulletin.completed is not none)
     == ((old @zones).has_waiting() and not @zones.has_waiting())
 
-  // A row is owed until it's returned, and the wave goes no further once it's due.
+  // A `times` is owed until it's returned, and the wave goes no further once it's due.
   claim if result.times is some(times) {
-    @stands_by_times(times) and (old @partial_times)?.row == times.row and not @owes_times()
+    @stands_by_times(times) and (old @owed_times)?.row == times.row and not @owes_times()
   } else {
-    @partial_times?.row == (old @partial_times)?.row
+    @owed_times?.row == (old @owed_times)?.row
   }
 
-  claim if (old @partial_times) is some(times) and (old self).is_row_due(times.row) {
+  claim if (old @owed_times) is some(times) and (old self).is_times_due(times.row) {
     Wave.advance never called
   }
 
   var progress = Progress {}
   if not @has_work() { return progress }
-  owes_warnings = @owes_warnings()
+  owes_answers_or_forecasts = @owes_answers_or_forecasts()
   edit wave = @wave else return progress
   if wave.is_finished() and @zones.has_waiting() {
     forecasts = @zones.issue(@zones.by_name.keys(), @revision, :nowhere)
     return Progress { bulletin: @bulletin_of(forecasts) }
   }
 
-  if not owes_warnings and edit @partial_times is some(times) {
+  if not owes_answers_or_forecasts and edit @owed_times is some(times) {
     wave.read_row(times.row, edit times.readings)
-    if times.readings.size == @grid.shape.columns {
-      return Progress { times: @partial_times.take() }
-    }
+    if times.readings.size == @grid.shape.columns { return Progress { times: @owed_times.take() } }
   }
 
   cell = if wave.is_finished() { @open.key_at(0) } else { wave.advance() else return progress }

@@ -105,8 +105,8 @@ pub spec fn Drill.times_refusal(self, row: Int, is_revised: Bool) -> Refusal? {
   if @revision == 0 { :no_source } else if is_revised { :revised } else { none }
 }
 
-// A row is sent once it's calculated, no query is open and no zone is waiting.
-pub spec fn Drill.is_row_due(self, row: Int) -> Bool {
+// A `times` gets its reply once its row is calculated, no query is open and no zone is waiting.
+pub spec fn Drill.is_times_due(self, row: Int) -> Bool {
   @has_calculated_row(row) and @open_count == 0 and not @zones.has_waiting()
 }
 
@@ -152,7 +152,7 @@ pub spec fn Drill.has_opened(self, before: Drill, name: Str, position: Position)
     and @sources == before.sources
     and identical(@wave, before.wave)
     and identical(@zones, before.zones)
-    and @partial_times == before.partial_times
+    and @owed_times == before.owed_times
     and every cell: Cell {
       @waiting_at(cell)
         == if is_at(cell, position) {
@@ -163,8 +163,8 @@ pub spec fn Drill.has_opened(self, before: Drill, name: Str, position: Position)
     }
 }
 
-// Nothing but the row that a `times` waits for has changed.
-spec fn Drill.differs_only_in_row(self, before: Drill) -> Bool {
+// Nothing but the `times` that's owed has changed.
+spec fn Drill.differs_only_in_times(self, before: Drill) -> Bool {
   @grid == before.grid
     and @sources == before.sources
     and identical(@wave, before.wave)
@@ -172,12 +172,12 @@ spec fn Drill.differs_only_in_row(self, before: Drill) -> Bool {
     and identical(@zones, before.zones)
 }
 
-pub spec fn Drill.has_started_row(self, before: Drill, row: Int) -> Bool {
-  @differs_only_in_row(before) and @partial_times is some(times) and times.row == row
+pub spec fn Drill.has_started_times(self, before: Drill, row: Int) -> Bool {
+  @differs_only_in_times(before) and @owed_times is some(times) and times.row == row
 }
 
-pub spec fn Drill.has_dropped_row(self, before: Drill) -> Bool {
-  @differs_only_in_row(before) and not @owes_times()
+pub spec fn Drill.has_dropped_times(self, before: Drill) -> Bool {
+  @differs_only_in_times(before) and not @owes_times()
 }
 
 // Nothing but the zones has changed.
@@ -186,7 +186,7 @@ spec fn Drill.has_same_calculation(self, before: Drill) -> Bool {
     and @sources == before.sources
     and identical(@wave, before.wave)
     and identical(@open, before.open)
-    and @partial_times == before.partial_times
+    and @owed_times == before.owed_times
 }
 
 // The zone has been added with no history. If its shore has been calculated, it has its forecast.

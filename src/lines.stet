@@ -227,12 +227,12 @@ pub spec fn carries_out(
     }
     :times(row) => if before.times_refusal(row, is_revised) is some(why) {
       identical(after, before) and reply == "refused times " + refusal_text(why) + "\n"
-    } else if before.is_row_due(row) {
+    } else if before.is_times_due(row) {
       identical(after, before) and any times: Times {
         times.row == row and before.stands_by_times(times) and reply == times_text(times)
       }
     } else {
-      after.has_started_row(before, row) and reply == ""
+      after.has_started_times(before, row) and reply == ""
     }
     :status => identical(after, before) and reply == "status " + counts_text(after)
   }

@@ -158,11 +158,11 @@ pub fn reply_to(command: Command, edit drill: Drill, is_revised: Bool = false) -
 }
 
 // Refuses the `times` that has been waiting, now that an accepted source is behind it.
-pub fn cut_row(edit drill: Drill) -> Text {
+pub fn cut_times(edit drill: Drill) -> Text {
   proved require drill.owes_times()
-  claim drill.has_dropped_row(old drill) and result == "refused times revised\n"
+  claim drill.has_dropped_times(old drill) and result == "refused times revised\n"
 
-  drill.drop_row()
+  drill.drop_times()
   "refused times {Refusal.revised.word}\n"
 }
 

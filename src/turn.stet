@@ -9,7 +9,11 @@ import ./sending { send }
 
 // The refusal of the `times` that was waiting, if it has been cut short.
 spec fn cut_so_far() -> [u8] {
-  protocol.cut_row.calls.flat_map(call => if call.result is some(reply) { reply.bytes } else { [] })
+  protocol.cut_times.calls.flat_map(call => if call.result is some(reply) {
+    reply.bytes
+  } else {
+    []
+  })
 }
 
 // The replies to the commands that have been run so far.
@@ -42,7 +46,7 @@ pub fn take_turn(edit connection: Connection, edit backlog: Backlog, edit drill:
     text.bytes == cut_so_far() + replies_so_far() + answers_so_far()
   }
 
-  claim before protocol.cut_row(_) {
+  claim before protocol.cut_times(_) {
     protocol.reply_to never called and Drill.advance never called and send never called
   }
 
@@ -54,9 +58,9 @@ pub fn take_turn(edit connection: Connection, edit backlog: Backlog, edit drill:
   claim never uses Connection.send except [send]
   claim never uses Drill.new
 
-  // A waiting row is cut short only for an accepted source, and never keeps one waiting for the
+  // A waiting `times` is cut short only for an accepted source, and never keeps one waiting for the
   // wave.
-  claim before protocol.cut_row(_) { (old backlog).has_revision(old drill) }
+  claim before protocol.cut_times(_) { (old backlog).has_revision(old drill) }
   claim if succeeds and drill.owes_times() { not backlog.has_revision(drill) }
   claim if succeeds and backlog.cuts_map() { Drill.advance never called }
 
@@ -64,7 +68,7 @@ pub fn take_turn(edit connection: Connection, edit backlog: Backlog, edit drill:
   claim if succeeds and drill.has_work() and not backlog.cuts_map() { Drill.advance called }
 
   var output = ""
-  if backlog.cuts_map() and drill.owes_times() { output.add(protocol.cut_row(edit drill)) }
+  if backlog.cuts_map() and drill.owes_times() { output.add(protocol.cut_times(edit drill)) }
   run_commands(edit backlog, edit drill, edit output) catch e {
     send(edit connection, output)
     fail e
@@ -91,7 +95,7 @@ pub fn run_commands(edit backlog: Backlog, edit drill: Drill, edit output: Text)
 
   claim if succeeds { protocol.reply_to.calls.size == Backlog.next.calls.size }
 
-  // Only a row that's owed keeps a command waiting.
+  // Only a `times` that's owed keeps a command waiting.
   claim if not (old backlog).is_empty() and not (old drill).owes_times() { Backlog.next called }
 
   claim output.bytes == (old output).bytes + replies_so_far()

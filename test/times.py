@@ -62,7 +62,7 @@ def takes_16_mib_of_commands_behind_a_row_that_waits(_server):
         console.expect("revision 1 0", ocean_row(LAST), *["status 1 0"] * count)
 
 
-def sends_warnings_before_the_map_that_was_asked_for_after_them(_server):
+def sends_answers_and_forecasts_before_the_map_that_was_asked_for_after_them(_server):
     with Console(OCEAN) as console:
         console.send("watch cape 2047 2046 2047 2046\nask far 2000 2000\nsource 0 0 0 0\n" + EVERY_ROW)
         console.expect("watching cape", "revision 1 1", "arrival far 1 14278.292")
@@ -156,7 +156,7 @@ if __name__ == "__main__":
         sends_the_largest_map_without_holding_it_in_memory,
         calculates_a_whole_map_after_the_console_stops_sending,
         takes_16_mib_of_commands_behind_a_row_that_waits,
-        sends_warnings_before_the_map_that_was_asked_for_after_them,
+        sends_answers_and_forecasts_before_the_map_that_was_asked_for_after_them,
         holds_a_calculated_row_until_an_earlier_query_is_answered,
         answers_from_a_revised_source_that_was_sent_behind_a_row,
         runs_the_commands_between_a_row_and_the_source_that_cuts_it_short,
