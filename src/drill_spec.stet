@@ -146,47 +146,24 @@ pub spec fn Drill.answers_query(self, answer: Answer, name: Str, position: Posit
   answer.names == [name] and is_at(answer.cell, position) and @stands_by(answer)
 }
 
-// This query has joined the open ones, and the calculation is as it was.
+// This query has joined the open ones, and nothing else has changed.
 pub spec fn Drill.has_opened(self, before: Drill, name: Str, position: Position) -> Bool {
-  @grid == before.grid
-    and @sources == before.sources
-    and identical(@wave, before.wave)
-    and identical(@zones, before.zones)
-    and @owed_times == before.owed_times
-    and every cell: Cell {
-      @waiting_at(cell)
-        == if is_at(cell, position) {
-          before.waiting_at(cell) + [name]
-        } else {
-          before.waiting_at(cell)
-        }
-    }
-}
-
-// Nothing but the `times` that's owed has changed.
-spec fn Drill.differs_only_in_times(self, before: Drill) -> Bool {
-  @grid == before.grid
-    and @sources == before.sources
-    and identical(@wave, before.wave)
-    and identical(@open, before.open)
-    and identical(@zones, before.zones)
+  identical(self, Drill { ..before, open: @open, open_count: @open_count }) and every cell: Cell {
+    @waiting_at(cell)
+      == if is_at(cell, position) {
+        before.waiting_at(cell) + [name]
+      } else {
+        before.waiting_at(cell)
+      }
+  }
 }
 
 pub spec fn Drill.has_started_times(self, before: Drill, row: Int) -> Bool {
-  @differs_only_in_times(before) and @owed_times is some(times) and times.row == row
+  identical(self, Drill { ..before, owed_times: @owed_times }) and @owed_times?.row == row
 }
 
 pub spec fn Drill.has_dropped_times(self, before: Drill) -> Bool {
-  @differs_only_in_times(before) and not @owes_times()
-}
-
-// Nothing but the zones has changed.
-spec fn Drill.has_same_calculation(self, before: Drill) -> Bool {
-  @grid == before.grid
-    and @sources == before.sources
-    and identical(@wave, before.wave)
-    and identical(@open, before.open)
-    and @owed_times == before.owed_times
+  identical(self, Drill { ..before, owed_times: none })
 }
 
 // The zone has been added with no history. If its shore has been calculated, it has its forecast.
@@ -197,7 +174,7 @@ pub spec fn Drill.has_watched(
   area: Area,
   bulletin: Bulletin,
 ) -> Bool {
-  @has_same_calculation(before)
+  identical(self, Drill { ..before, zones: @zones })
     and @zones.keeps_others(before.zones, name)
     and @stands_by_bulletin(bulletin)
     and if @wave is some(wave) and (wave.has_reached_shore(area) or wave.is_finished()) {
@@ -213,7 +190,7 @@ pub spec fn Drill.has_watched(
 
 // The zone is gone, which completes the bulletin if it was the last one that waited for a wave.
 pub spec fn Drill.has_unwatched(self, before: Drill, name: Str, bulletin: Bulletin) -> Bool {
-  @has_same_calculation(before)
+  identical(self, Drill { ..before, zones: @zones })
     and @zones.keeps_others(before.zones, name)
     and not @zones.by_name.has(name)
     and @stands_by_bulletin(bulletin)
