@@ -185,8 +185,7 @@ pub fn Drill.unwatch(edit self, name: Str) -> Bulletin fails Refusal {
   claim if succeeds { @has_unwatched(old self, name, result) }
 
   zone = @zones.remove(name) else fail Refusal.unknown
-  is_complete = @revision > 0 and zone.is_waiting and not @zones.has_waiting()
-  Bulletin { completed: if is_complete { @revision } else { none } }
+  if zone.is_waiting { @bulletin_of([]) } else { Bulletin {} }
 }
 
 // Returns the times if their row has been calculated, and no answer or forecast has to go first.
@@ -239,8 +238,9 @@ pub fn Drill.has_work(self) -> Bool {
 // Does one small piece of work, and returns what it led to.
 pub fn Drill.advance(edit self) -> Progress {
   claim @sources == old @sources and @grid == old @grid
-  claim if result.answer is some(answer) { @stands_by(answer) }
-  claim @stands_by_bulletin(result.bulletin)
+  claim @accounts_for_queries(old self, result.answer)
+  claim @accounts_for_zones(old self, result.bulletin)
+  claim @accounts_for_times(old self, result.times)
 
   // Every call gets nearer to the end, so the calculation can't go on forever.
   claim terminates
@@ -250,48 +250,67 @@ pub fn Drill.advance(edit self) -> Progress {
     identical(self, old self)
   }
 
-  // The wave reaches one cell at most, so an answer doesn't wait for the rest of the ocean.
+  // The wave reaches one cell at most, so an answer doesn't wait for the rest of the ocean. It goes
+  // no further once a `times` is due.
   claim Wave.advance.calls.size <= 1
-
-  // A query stays open unless it's in the answer, and then it's closed.
-  claim every cell: Cell {
-    if result.answer is some(answer) and answer.cell == cell {
-      answer.names == (old self).waiting_at(cell) and @waiting_at(cell).size == 0
-    } else {
-      @waiting_at(cell) == (old self).waiting_at(cell)
-    }
-  }
-
-  // Likewise a zone waits until it has a forecast, and the last one completes the bulletin.
-  claim @zones.has_issued(old @zones, result.bulletin.forecasts)
-  claim (result.bulletin.completed is not none)
-    == ((old @zones).has_waiting() and not @zones.has_waiting())
-
-  // A `times` is owed until it's returned, and the wave goes no further once it's due.
-  claim if result.times is some(times) {
-    @stands_by_times(times) and (old @owed_times)?.row == times.row and not @owes_times()
-  } else {
-    @owed_times?.row == (old @owed_times)?.row
-  }
-
   claim if (old @owed_times) is some(times) and (old self).is_times_due(times.row) {
     Wave.advance never called
   }
 
+  if not @has_work() { return Progress {} }
+  if @zones.has_waiting() and @wave is some(wave) and wave.is_finished() {
+    return Progress { bulletin: @issue_no_landfalls() }
+  }
+
+  if not @owes_answers_or_forecasts() and @continue_times() is some(times) {
+    return Progress { times }
+  }
+
+  @settle_next_cell()
+}
+
+// Ends the wait of the zones that the wave never reached.
+fn Drill.issue_no_landfalls(edit self) -> Bulletin {
+  proved require @zones.has_waiting(), @wave is some(wave) and wave.is_finished()
+  claim identical(self, Drill { ..old self, zones: @zones })
+  claim @accounts_for_zones(old self, result) and not @zones.has_waiting()
+  claim terminates
+
+  forecasts = @zones.issue(@zones.by_name.keys(), @revision, :nowhere)
+  @bulletin_of(forecasts)
+}
+
+// Reads on along the row of the `times` that's owed, and returns it once it's whole.
+fn Drill.continue_times(edit self) -> Times? {
+  proved require @owes_times(), not @owes_answers_or_forecasts()
+  claim identical(self, Drill { ..old self, owed_times: @owed_times })
+  claim @accounts_for_times(old self, result)
+  claim if (old @owed_times) is some(times) and (old self).is_times_due(times.row) {
+    result is not none
+  }
+
+  claim terminates
+
+  wave = try @wave
+  edit times = @owed_times else return none
+  wave.read_row(times.row, edit times.readings)
+  if times.readings.size == @grid.shape.columns { @owed_times.take() } else { none }
+}
+
+// Tells whatever waits at the next cell that the wave reaches. Once the wave has nowhere left to
+// go, it's the next cell with open queries, which are unreachable.
+fn Drill.settle_next_cell(edit self) -> Progress {
+  proved require @wave is some(wave) and (not wave.is_finished() or @open.size > 0)
+  claim @sources == old @sources and @grid == old @grid
+  claim @accounts_for_queries(old self, result.answer)
+  claim @accounts_for_zones(old self, result.bulletin)
+  claim @owed_times == old @owed_times and result.times is none
+  claim @work_left() < (old self).work_left()
+  claim Wave.advance.calls.size <= 1
+  claim terminates
+
   var progress = Progress {}
-  if not @has_work() { return progress }
-  owes_answers_or_forecasts = @owes_answers_or_forecasts()
   edit wave = @wave else return progress
-  if wave.is_finished() and @zones.has_waiting() {
-    forecasts = @zones.issue(@zones.by_name.keys(), @revision, :nowhere)
-    return Progress { bulletin: @bulletin_of(forecasts) }
-  }
-
-  if not owes_answers_or_forecasts and edit @owed_times is some(times) {
-    wave.read_row(times.row, edit times.readings)
-    if times.readings.size == @grid.shape.columns { return Progress { times: @owed_times.take() } }
-  }
-
   cell = if wave.is_finished() { @open.key_at(0) } else { wave.advance() else return progress }
   outcome = wave.outcome(cell) else return progress
   if @open.swap_remove(cell) is some(names) {
@@ -307,7 +326,9 @@ pub fn Drill.advance(edit self) -> Progress {
   progress
 }
 
+// The bulletin for a change that began with a zone waiting. It's complete if none is left to wait
+// for the wave.
 fn Drill.bulletin_of(self, take forecasts: List<Forecast>) -> Bulletin {
-  is_complete = not forecasts.is_empty() and not @zones.has_waiting()
+  is_complete = @revision > 0 and not @zones.has_waiting()
   Bulletin { forecasts, completed: if is_complete { @revision } else { none } }
 }

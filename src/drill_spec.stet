@@ -199,6 +199,34 @@ pub spec fn Drill.has_unwatched(self, before: Drill, name: Str, bulletin: Bullet
       == (@revision > 0 and before.zones.has_waiting() and not @zones.has_waiting())
 }
 
+// A query stays open unless it's in the answer, which is right, and then it's closed.
+spec fn Drill.accounts_for_queries(self, before: Drill, given: Answer?) -> Bool {
+  (if given is some(answer) { @stands_by(answer) }) and every cell: Cell {
+    if given is some(answer) and answer.cell == cell {
+      answer.names == before.waiting_at(cell) and @waiting_at(cell).size == 0
+    } else {
+      @waiting_at(cell) == before.waiting_at(cell)
+    }
+  }
+}
+
+// A zone waits until it has a forecast, which is right, and the last one completes the bulletin.
+spec fn Drill.accounts_for_zones(self, before: Drill, bulletin: Bulletin) -> Bool {
+  @stands_by_bulletin(bulletin)
+    and @zones.has_issued(before.zones, bulletin.forecasts)
+    and (bulletin.completed is not none)
+      == (before.zones.has_waiting() and not @zones.has_waiting())
+}
+
+// A `times` is owed until it gets its reply, which is right.
+spec fn Drill.accounts_for_times(self, before: Drill, given: Times?) -> Bool {
+  if given is some(times) {
+    @stands_by_times(times) and before.owed_times?.row == times.row and not @owes_times()
+  } else {
+    @owed_times?.row == before.owed_times?.row
+  }
+}
+
 // A limit on the calls of `advance` until nothing waits, unless there's a new source.
 spec fn Drill.work_left(self) -> Int {
   claim result >= 0
