@@ -1,12 +1,10 @@
-// The commands that have been read but not yet run. While a `times` has no reply, the server reads
-// far ahead, to see whether a source is coming that cuts it short.
+// The commands that have been read but not yet run.
+part cutting
+
 import ./drill { Drill }
 import ./lines
 import ./pacing { commands_per_turn }
 import ./protocol { BadInput, Command }
-
-// A source is seen from this many commands before it, which is nearly four of the tallest maps.
-const lookahead = 16_000
 
 // Nothing more is read behind a bad line, or behind a source that cuts a map short until it has
 // run.
@@ -20,29 +18,6 @@ pub unique type Backlog {
 }
   claim @times_count == @commands.count(command => command is :times(_))
 
-spec fn is_revision(command: Command, drill: Drill) -> Bool {
-  command is :source(corner, opposite) and drill.source_refusal(corner, opposite) is none
-}
-
-// It holds a source that the drill will accept.
-pub spec fn Backlog.has_revision(self, drill: Drill) -> Bool {
-  any i in 0..@commands.size { is_revision(@commands[i], drill) }
-}
-
-// It cuts a map short only for a source that will be accepted, and always does if one is behind a
-// `times` that has no reply.
-pub spec fn Backlog.agrees_with(self, drill: Drill) -> Bool {
-  if @cuts_map() {
-    @commands.size > 0 and is_revision(@commands[@commands.size - 1], drill)
-  } else {
-    every i in 0..@commands.size {
-      if is_revision(@commands[i], drill) {
-        not drill.owes_times() and every j in 0..i { @commands[j] is not :times(_) }
-      }
-    }
-  }
-}
-
 pub fn Backlog.new() -> Backlog {
   claim result.is_empty() and not result.cuts_map()
 
@@ -51,12 +26,7 @@ pub fn Backlog.new() -> Backlog {
 
 pub fn Backlog.is_empty(self) -> Bool { @commands.is_empty() and @end is :open }
 
-pub fn Backlog.cuts_map(self) -> Bool { @end is :cutting_source }
-
 fn Backlog.ends_in_source(self) -> Bool { @commands.last() is some(:source(_, _)) }
-
-// True if a `times` has been read and has no reply yet.
-fn Backlog.is_in_map(self, drill: Drill) -> Bool { @times_count > 0 or drill.owes_times() }
 
 pub fn Backlog.wants_more(self, drill: Drill) -> Bool {
   @end is :open
@@ -79,12 +49,7 @@ pub fn Backlog.add(edit self, line: [u8], drill: Drill) {
   }
 
   command = protocol.parse_command(line) catch bad { return @add_bad_line(bad) }
-  if command is :source(corner, opposite)
-      and @is_in_map(drill)
-      and drill.accepts_source(corner, opposite) {
-    @end = :cutting_source
-  }
-
+  if @is_cut_by(command, drill) { @end = :cutting_source }
   if command is :times(_) { @times_count += 1 }
   @commands.push_back(command)
 }

@@ -31,7 +31,6 @@ pub table Refusal | word: Str {
   name_taken      | "name-taken"
   no_shore        | "no-shore"
   no_source       | "no-source"
-  revised         | "revised"
   unknown         | "unknown"
 }
 
@@ -190,9 +189,9 @@ pub fn Drill.unwatch(edit self, name: Str) -> Bulletin fails Refusal {
 
 // Returns the times if their row has been calculated, and no answer or forecast has to go first.
 // Otherwise they're owed until `advance` returns them.
-pub fn Drill.read_times(edit self, row: Int, is_revised: Bool = false) -> Times? fails Refusal {
+pub fn Drill.read_times(edit self, row: Int) -> Times? fails Refusal {
   proved require not @owes_times()
-  claim if (old self).times_refusal(row, is_revised) is some(why) { fails why } else { succeeds }
+  claim if (old self).times_refusal(row) is some(why) { fails why } else { succeeds }
   claim if fails or result is not none { identical(self, old self) }
   claim if succeeds { (result is not none) == (old self).is_times_due(row) }
   claim if succeeds and result is some(times) { times.row == row and @stands_by_times(times) }
@@ -200,7 +199,6 @@ pub fn Drill.read_times(edit self, row: Int, is_revised: Bool = false) -> Times?
 
   start = locate(@grid, Position { column: 0, row })
   wave = @wave else fail Refusal.no_source
-  if is_revised { fail Refusal.revised }
   var times = Times { row: start.row, revision: @revision }
   wave.read_row(times.row, edit times.readings)
   if times.readings.size == @grid.shape.columns and not @owes_answers_or_forecasts() {
@@ -209,6 +207,12 @@ pub fn Drill.read_times(edit self, row: Int, is_revised: Bool = false) -> Times?
 
   @owed_times = times
   none
+}
+
+pub fn Drill.accepts_times(self, row: Int) -> Bool {
+  claim result == (@times_refusal(row) is none)
+
+  @grid.cell_at(0, row) is not none and @wave is not none
 }
 
 pub fn Drill.drop_times(edit self) {

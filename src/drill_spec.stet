@@ -99,10 +99,10 @@ pub spec fn Drill.zone_refusal(self, name: Str, corner: Position, opposite: Posi
   if has_shore { none } else { :no_shore }
 }
 
-// Why a `times` has to be refused, if it does. It's revised if an accepted source is behind it.
-pub spec fn Drill.times_refusal(self, row: Int, is_revised: Bool) -> Refusal? {
+// Why a `times` has to be refused, if it does.
+pub spec fn Drill.times_refusal(self, row: Int) -> Refusal? {
   if not (0 <= row < @grid.shape.rows) { return :off_grid }
-  if @revision == 0 { :no_source } else if is_revised { :revised } else { none }
+  if @revision == 0 { :no_source } else { none }
 }
 
 // A `times` gets its reply once its row is calculated, no query is open and no zone is waiting.

@@ -175,7 +175,6 @@ spec fn refusal_text(why: Refusal) -> [u8] {
     :name_taken => "name-taken"
     :no_shore => "no-shore"
     :no_source => "no-source"
-    :revised => "revised"
     :unknown => "unknown"
   }
 }
@@ -185,13 +184,8 @@ spec fn counts_text(drill: Drill) -> [u8] {
 }
 
 // The command takes the drill from `before` to `after`, and `reply` is what the console is told.
-pub spec fn carries_out(
-  command: Command,
-  is_revised: Bool,
-  before: Drill,
-  after: Drill,
-  reply: [u8],
-) -> Bool {
+// src/cutting.stet has the one exception, which is a `times` that's cut short.
+pub spec fn carries_out(command: Command, before: Drill, after: Drill, reply: [u8]) -> Bool {
   match command {
     :source(corner, opposite) => if before.source_refusal(corner, opposite) is some(why) {
       identical(after, before) and reply == "refused source " + refusal_text(why) + "\n"
@@ -225,7 +219,7 @@ pub spec fn carries_out(
     } else {
       identical(after, before) and reply == "refused unwatch " + name.bytes + " unknown\n"
     }
-    :times(row) => if before.times_refusal(row, is_revised) is some(why) {
+    :times(row) => if before.times_refusal(row) is some(why) {
       identical(after, before) and reply == "refused times " + refusal_text(why) + "\n"
     } else if before.is_times_due(row) {
       identical(after, before) and any times: Times {

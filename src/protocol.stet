@@ -1,5 +1,5 @@
 // The lines that a console sends and receives. README.md describes them for users.
-import ./drill { Answer, Bulletin, Drill, Position, Refusal, Times }
+import ./drill { Answer, Bulletin, Drill, Position, Times }
 import ./grid { CellMeters, Depth, Micros, Shape, Side, Terrain, max_cells, max_side }
 import ./lines
 import ./wave { Landfall, Outcome, Reading }
@@ -114,11 +114,10 @@ fn parse_number(word: [u8]) -> Int fails BadInput {
 }
 
 // Carries out the command, and returns what to send at once. That's nothing for a query that stays
-// open, or a `times` that has to wait. `is_revised` tells a `times` that an accepted source is
-// behind it.
-pub fn reply_to(command: Command, edit drill: Drill, is_revised: Bool = false) -> Text {
+// open, or a `times` that has to wait.
+pub fn reply_to(command: Command, edit drill: Drill) -> Text {
   proved require not drill.owes_times()  // Otherwise this reply would overtake that one.
-  claim lines.carries_out(command, is_revised, old drill, drill, result.bytes)
+  claim lines.carries_out(command, old drill, drill, result.bytes)
 
   match command {
     :source(corner, opposite) => {
@@ -147,23 +146,12 @@ pub fn reply_to(command: Command, edit drill: Drill, is_revised: Bool = false) -
       "unwatched {name}\n{bulletin_lines(bulletin)}"
     }
     :times(row) => {
-      known = drill.read_times(row, is_revised) catch refusal {
-        return "refused times {refusal.word}\n"
-      }
+      known = drill.read_times(row) catch refusal { return "refused times {refusal.word}\n" }
 
       if known is some(times) { times_line(times) } else { "" }
     }
     :status => "status {drill.revision} {drill.open_count}\n"
   }
-}
-
-// Refuses the `times` that has been waiting, now that an accepted source is behind it.
-pub fn cut_times(edit drill: Drill) -> Text {
-  proved require drill.owes_times()
-  claim drill.has_dropped_times(old drill) and result == "refused times revised\n"
-
-  drill.drop_times()
-  "refused times {Refusal.revised.word}\n"
 }
 
 pub fn answer_lines(answer: Answer) -> Text {

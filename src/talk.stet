@@ -68,14 +68,15 @@ fn run_drill(edit connection: Connection, shape: Shape) {
   // proved to send. So no command or step of the wave goes unreported.
   claim Drill.new.calls.size <= 1
   claim never uses Drill.advance except [take_turn]
-  claim never uses protocol.cut_times except [take_turn]
-  claim never uses protocol.reply_to except [take_turn]
+  claim never uses Backlog.cut_owed_times except [take_turn]
+  claim never uses Backlog.reply_or_cut except [take_turn]
+  claim never uses protocol.reply_to except [Backlog.reply_or_cut]
   claim never uses Drill.ask except [protocol.reply_to]
   claim never uses Drill.revise except [protocol.reply_to]
   claim never uses Drill.watch except [protocol.reply_to]
   claim never uses Drill.unwatch except [protocol.reply_to]
   claim never uses Drill.read_times except [protocol.reply_to]
-  claim never uses Drill.drop_times except [protocol.cut_times]
+  claim never uses Drill.drop_times except [Backlog.cut_owed_times]
 
   // Every line is read as a row or as a command, so none is read and then dropped.
   claim never uses Connection.read_line except [read_grid, read_command]

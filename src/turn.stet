@@ -4,12 +4,12 @@ import ./backlog { Backlog }
 import ./drill { Bulletin, Drill }
 import ./lines
 import ./pacing { advances_per_turn, commands_per_turn, ends_turn }
-import ./protocol { Command }
+import ./protocol
 import ./sending { send }
 
 // The refusal of the `times` that was waiting, if it has been cut short.
 spec fn cut_so_far() -> [u8] {
-  protocol.cut_times.calls.flat_map(call => if call.result is some(reply) {
+  Backlog.cut_owed_times.calls.flat_map(call => if call.result is some(reply) {
     reply.bytes
   } else {
     []
@@ -18,7 +18,7 @@ spec fn cut_so_far() -> [u8] {
 
 // The replies to the commands that have been run so far.
 spec fn replies_so_far() -> [u8] {
-  protocol.reply_to.calls.flat_map(call => if call.result is some(reply) {
+  Backlog.reply_or_cut.calls.flat_map(call => if call.result is some(reply) {
     reply.bytes
   } else {
     []
@@ -46,11 +46,11 @@ pub fn take_turn(edit connection: Connection, edit backlog: Backlog, edit drill:
     text.bytes == cut_so_far() + replies_so_far() + answers_so_far()
   }
 
-  claim before protocol.cut_times(_) {
-    protocol.reply_to never called and Drill.advance never called and send never called
+  claim before Backlog.cut_owed_times(_, _) {
+    Backlog.reply_or_cut never called and Drill.advance never called and send never called
   }
 
-  claim before protocol.reply_to(_, _, _) { Drill.advance never called and send never called }
+  claim before Backlog.reply_or_cut(_, _, _) { Drill.advance never called and send never called }
   claim before Drill.advance(_) { send never called }
 
   // Nothing else is sent, and the drill isn't replaced. `run_drill` rules out other changes to it.
@@ -58,17 +58,14 @@ pub fn take_turn(edit connection: Connection, edit backlog: Backlog, edit drill:
   claim never uses Connection.send except [send]
   claim never uses Drill.new
 
-  // A waiting `times` is cut short only for an accepted source, and never keeps one waiting for the
-  // wave.
-  claim before protocol.cut_times(_) { (old backlog).has_revision(old drill) }
+  // A `times` never keeps an accepted source waiting for the wave.
   claim if succeeds and drill.owes_times() { not backlog.has_revision(drill) }
   claim if succeeds and backlog.cuts_map() { Drill.advance never called }
 
   // No other commands can keep the wave from moving.
   claim if succeeds and drill.has_work() and not backlog.cuts_map() { Drill.advance called }
 
-  var output = ""
-  if backlog.cuts_map() and drill.owes_times() { output.add(protocol.cut_times(edit drill)) }
+  var output = backlog.cut_owed_times(edit drill)
   run_commands(edit backlog, edit drill, edit output) catch e {
     send(edit connection, output)
     fail e
@@ -87,13 +84,13 @@ pub fn run_commands(edit backlog: Backlog, edit drill: Drill, edit output: Text)
   }
 
   // Each command that's taken from the backlog is run once.
-  claim before protocol.reply_to(command, _, _) {
-    protocol.reply_to.calls.size + 1 == Backlog.next.calls.size
+  claim before Backlog.reply_or_cut(_, command, _) {
+    Backlog.reply_or_cut.calls.size + 1 == Backlog.next.calls.size
       and last Backlog.next returned taken
       and taken == command
   }
 
-  claim if succeeds { protocol.reply_to.calls.size == Backlog.next.calls.size }
+  claim if succeeds { Backlog.reply_or_cut.calls.size == Backlog.next.calls.size }
 
   // Only a `times` that's owed keeps a command waiting.
   claim if not (old backlog).is_empty() and not (old drill).owes_times() { Backlog.next called }
@@ -107,21 +104,9 @@ pub fn run_commands(edit backlog: Backlog, edit drill: Drill, edit output: Text)
 
     if backlog.is_empty() or drill.owes_times() { return }
     command = backlog.next()
-    output.add(run_command(command, backlog, edit drill))
+    output.add(backlog.reply_or_cut(command, edit drill))
     if ends_turn(command, started) { return }
   }
-}
-
-fn run_command(command: Command, behind: Backlog, edit drill: Drill) -> Text {
-  proved require not drill.owes_times()
-  proved require if command is :times(_) { behind.cuts_map() == behind.has_revision(drill) }
-
-  // A `times` is revised just when an accepted source is behind it.
-  claim before protocol.reply_to(_, before, is_revised) {
-    if command is :times(_) { is_revised == behind.has_revision(before) }
-  }
-
-  protocol.reply_to(command, edit drill, is_revised: behind.cuts_map())
 }
 
 fn spread_wave(edit drill: Drill, edit output: Text) {
