@@ -19,12 +19,13 @@ pub unique type Backlog {
   claim @times_count == @commands.count(command => command is :times(_))
 
 pub fn Backlog.new() -> Backlog {
-  claim result.is_empty() and not result.cuts_map()
+  claim not result.has_next() and not result.cuts_map()
 
   Backlog {}
 }
 
-pub fn Backlog.is_empty(self) -> Bool { @commands.is_empty() and @end is :open }
+// A bad line counts, though it isn't a command, since it still has to fail in its turn.
+pub fn Backlog.has_next(self) -> Bool { not @commands.is_empty() or @end is :bad_line(_) }
 
 fn Backlog.ends_in_source(self) -> Bool { @commands.last() is some(:source(_, _)) }
 

@@ -15,7 +15,7 @@ pub fn wait_if_idle(edit connection: Connection, edit backlog: Backlog, drill: D
   proved require backlog.agrees_with(drill)
   claim backlog.agrees_with(drill)
 
-  if not backlog.is_empty() or drill.has_work() { return }
+  if backlog.has_next() or drill.has_work() { return }
   connection.mark_idle()
   read_command(edit connection, edit backlog, drill) catch :closed {
     // If there were a source, these would have been work for the wave.

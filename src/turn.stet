@@ -93,7 +93,7 @@ pub fn run_commands(edit backlog: Backlog, edit drill: Drill, edit output: Text)
   claim if succeeds { Backlog.reply_or_cut.calls.size == Backlog.next.calls.size }
 
   // Only a `times` that's owed keeps a command waiting.
-  claim if not (old backlog).is_empty() and not (old drill).owes_times() { Backlog.next called }
+  claim if (old backlog).has_next() and not (old drill).owes_times() { Backlog.next called }
 
   claim output.bytes == (old output).bytes + replies_so_far()
   claim drill.grid == old drill.grid
@@ -102,7 +102,7 @@ pub fn run_commands(edit backlog: Backlog, edit drill: Drill, edit output: Text)
   for _ in 0..commands_per_turn {
     invariant backlog.agrees_with(drill) and not (backlog.cuts_map() and drill.owes_times())
 
-    if backlog.is_empty() or drill.owes_times() { return }
+    if not backlog.has_next() or drill.owes_times() { return }
     command = backlog.next()
     output.add(backlog.reply_or_cut(command, edit drill))
     if ends_turn(command, started) { return }
