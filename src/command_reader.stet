@@ -54,7 +54,7 @@ pub fn read_commands(edit connection: Connection, edit backlog: Backlog, drill: 
   }
 }
 
-pub fn read_command(edit connection: Connection, edit backlog: Backlog, drill: Drill) {
+fn read_command(edit connection: Connection, edit backlog: Backlog, drill: Drill) {
   proved require backlog.wants_more(drill), backlog.agrees_with(drill)
   claim backlog.agrees_with(drill)
 

@@ -3,7 +3,7 @@ import tasks
 import server/listener { Connection, EndReason }
 import ./admission
 import ./backlog { Backlog }
-import ./command_reader { check_for_reset, read_command, read_commands, wait_if_idle }
+import ./command_reader { check_for_reset, read_commands, wait_if_idle }
 import ./drill { Drill }
 import ./goodbye { StoppedShort, too_long_reason }
 import ./grid { Shape }
@@ -13,7 +13,7 @@ import ./pacing { cpu_time, give_way }
 import ./protocol { BadInput, error_line, max_command_size }
 import ./sending { finish_output, send }
 import ./timeouts { idle_drill_timeout, is_out_of_time }
-import ./turn { run_commands, take_turn }
+import ./turn { take_turn }
 
 pub fn handle_connection(edit connection: Connection) fails EndReason {
   // A write that doesn't read while it waits can deadlock with a console that's still sending. That
@@ -79,11 +79,11 @@ fn run_drill(edit connection: Connection, shape: Shape) {
   claim never uses Drill.drop_times except [Backlog.cut_owed_times]
 
   // Every line is read as a row or as a command, so none is read and then dropped.
-  claim never uses Connection.read_line except [read_grid, read_command]
+  claim never uses Connection.read_line except [read_grid, command_reader.read_command]
   claim Backlog.new.calls.size <= 1
-  claim never uses Backlog.add except [read_command]
-  claim never uses Backlog.add_bad_line except [read_command]
-  claim never uses Backlog.next except [run_commands]
+  claim never uses Backlog.add except [command_reader.read_command]
+  claim never uses Backlog.add_bad_line except [command_reader.read_command]
+  claim never uses Backlog.next except [turn.run_commands]
 
   var drill = Drill(read_grid(edit connection, shape)), backlog = Backlog()
   send(edit connection, "ready\n")

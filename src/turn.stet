@@ -77,7 +77,7 @@ pub fn take_turn(edit connection: Connection, edit backlog: Backlog, edit drill:
 }
 
 // The commands behind a `times` that's owed stay in the backlog, which keeps the replies in order.
-pub fn run_commands(edit backlog: Backlog, edit drill: Drill, edit output: Text) {
+fn run_commands(edit backlog: Backlog, edit drill: Drill, edit output: Text) {
   proved require backlog.agrees_with(drill), not (backlog.cuts_map() and drill.owes_times())
   claim if succeeds {
     backlog.agrees_with(drill) and not (backlog.cuts_map() and drill.owes_times())
