@@ -11,7 +11,7 @@ const max_partial_line = 64 << 10
 
 // Waits for a command only if there's nothing else to do. So whatever waits for the wave is still
 // answered after the console has closed its sending side, or after SIGTERM.
-pub fn wait_if_idle(edit connection: Connection, edit backlog: Backlog, drill: Drill) {
+pub inline fn wait_if_idle(edit connection: Connection, edit backlog: Backlog, drill: Drill) {
   proved require backlog.agrees_with(drill)
   claim backlog.agrees_with(drill)
 
@@ -40,8 +40,9 @@ spec fn has_caught_up(connection: Connection) -> Bool {
       or connection.buffered_size() >= max_partial_line)
 }
 
-// Reads the commands that have arrived, and never waits.
-pub fn read_commands(edit connection: Connection, edit backlog: Backlog, drill: Drill) {
+// Reads the commands that have arrived, and never waits. This and `wait_if_idle` are inline so that
+// `read_command` is too, which saves a call for each command.
+pub inline fn read_commands(edit connection: Connection, edit backlog: Backlog, drill: Drill) {
   proved require backlog.agrees_with(drill)
   claim backlog.agrees_with(drill)
 
