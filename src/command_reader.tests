@@ -2,6 +2,7 @@
 import tasks
 import server/scenarios { minute, wait }
 import ./goodbye { send_goodbye }
+import ./scenes/consoles { connect, receive, write }
 import ./sending { send }
 import ./timeouts { options }
 
@@ -28,14 +29,14 @@ fn serve_echo() -> u8 {
 
 test "a console isn't timed out by a calculation that sends it nothing for over ten minutes" {
   scenarios.run(serve_echo, () => {
-    socket = net.connect("127.0.0.1", 8090) catch e { panic("{e}") }
+    socket = connect("")
     for piece in ["start\nsta", "tus\nsta", "tus\nsta", "tus\n"] {
-      expect Net.write(socket, piece) is :sent
+      write(socket, piece)
       wait(6 * minute, jumps: 10)
     }
 
     Net.shutdown(socket)
     wait(7 * minute, jumps: 10)
-    expect (socket.next() catch e { panic("{e}") })?.utf8_lossy() == "status\n".repeat(3)
+    expect receive(socket) == "status\n".repeat(3)
   })
 }

@@ -1,47 +1,18 @@
 // These tests run the real main on a simulated network and clock.
 import fake_net { Faults, Network }
-import net
 import tasks
 import server/scenarios { close, minute, send_sigterm, wait, write_bytes }
 import ./console { Action, Script, Width }
 import ./model { Place, Seabed }
+import ./scenes/consoles { connect, finish, last_words, receive, send, write }
+import ./scenes/samples {
+  channel, channel_times, coast, long_answer, long_query, strait, tall_channel,
+}
 
 with scenarios
 
 fn with_server(scenario: fn()) {
   scenarios.run(main, settings: ["--listen", "127.0.0.1:8090"], scenario)
-}
-
-// Sends text on the named connection, which stays open, and returns what arrives within a second.
-fn send(connection: Str, text: Str) -> Text {
-  write_bytes(connection, text, 1s).bytes().utf8_lossy()
-}
-
-// Sends text, and returns what arrives before the server closes the connection.
-fn last_words(connection: Str, text: Str) -> Text {
-  reply = write_bytes(connection, text, 1s)
-  expect reply.is_closed()
-  reply.bytes().utf8_lossy()
-}
-
-// Opens a connection that reads only when it's told to, and sends text on it.
-fn connect(text: Str) -> net.Conn {
-  socket = net.connect("127.0.0.1", 8090) catch e { panic("{e}") }
-  expect Net.write(socket, text) is :sent
-  socket
-}
-
-// Waits for some output, or returns none once the server has closed the connection.
-fn receive(socket: net.Conn) -> Text? {
-  (socket.next() catch e { panic("{e}") }).map(bytes => bytes.utf8_lossy())
-}
-
-// Closes the sending side, and returns the rest of the output.
-fn finish(socket: net.Conn) -> Text {
-  Net.shutdown(socket)
-  var output = ""
-  while receive(socket) is some(text) { output.add(text) }
-  output
 }
 
 test "a grid is accepted once all of its rows have arrived" {
@@ -73,12 +44,6 @@ test "a bad grid ends the connection, with the reason" {
       == "error line too long\n"
   })
 }
-
-// A strait, and beyond its land a lake. The wave takes 5.048 s for each cell.
-const strait = "grid 6 1 1000\n4000 4000 4000 4000 0 4000\n"
-
-// A channel that takes several turns to calculate, with a lake in its last column.
-fn channel() -> Text { "grid 4096 1 1000\n{"4000 ".repeat(4094)}0 4000\n" }
 
 test "queries are answered in order of arrival, and the unreachable ones last" {
   with_server(() => {
@@ -206,10 +171,6 @@ test "a bad command ends the connection, after the replies to earlier ones" {
   })
 }
 
-// The simulated network holds 64 KiB that a console hasn't read, which is 809 of these answers.
-fn long_query() -> Text { "ask {"n".repeat(64)} 0 0\n" }
-fn long_answer() -> Text { "arrival {"n".repeat(64)} 1 0.000\n" }
-
 test "a console that's still sending gets its answers and the error, however full the network is" {
   count = each(0, 808, 809, 810, 2000)
   (line, reason) =
@@ -312,15 +273,6 @@ test "at shutdown, a query that has no source gets the reason and no answer" {
     expect last_words("a", "") == "error the server is shutting down\n"
   })
 }
-
-// A sea in the west, and a lake at 4 2 that touches it only at a corner.
-const coast = """
-  grid 6 3 10000
-  4000 4000 1000 100  0 0
-  4000 4000 1000   0  0 0
-  4000 2000  100   0 50 0
-
-  """
 
 // Plays a drill on the coast. Each step is some commands, and all the lines that they get.
 fn play_on_coast(steps: [(Str, List<Str>)]) {
@@ -551,15 +503,6 @@ test "water ahead of a paused wave gets its time in a row, and isn't called unre
   ])
 }
 
-// The channel's row, from a source in this column.
-fn channel_times(revision: Int, source: Int) -> Text {
-  words = List.filled_by(4094, column => {
-    (F64((column - source).abs() * 5_048_187 / 1000) / 1000.0).to_fixed(3)
-  })
-
-  "times 0 {revision} {words.join(" ")} land unreachable"
-}
-
 test "while a row waits, answers and forecasts keep coming, and later commands wait their turn" {
   with_server(() => {
     _ = send("a", channel() + "ask far 4000 0\nwatch end 4094 0 4094 0\n")
@@ -592,9 +535,6 @@ test "consoles that read times at once each get their own wave's" {
     }
   })
 }
-
-// The channel, turned so that its map has the most rows that there can be.
-fn tall_channel() -> Text { "grid 1 4096 1000\n{"4000\n".repeat(4094)}0\n4000\n" }
 
 test "a row follows the answers and forecasts that were asked for before it" {
   with_server(() => {
@@ -654,7 +594,7 @@ test "a source cuts short a row that was already waiting" {
     queries = long_query().repeat(1000) + "ask far 4000 0\n"
     socket = connect(channel() + queries + "source 1500 0 1500 0\ntimes 0\n")
     wait(10s)
-    expect Net.write(socket, "source 3999 0 3999 0\n") is :sent
+    write(socket, "source 3999 0 3999 0\n")
     wait(1s)  // It takes a moment to arrive.
     expect finish(socket).lines()[1002..]
       == ["refused times revised", "revision 2 1", "arrival far 2 5.048"]
@@ -781,7 +721,7 @@ test "a console on a slow link may send for 90 s before it reads" {
   with_server(() => {
     socket = connect(strait + "source 0 0 0 0\n")
     for _ in 0..9 {
-      expect Net.write(socket, long_query().repeat(1000)) is :sent
+      write(socket, long_query().repeat(1000))
       wait(10s)
     }
 
@@ -811,7 +751,7 @@ test "a console that pauses for minutes gets all of its output, whether or not i
     var output = ""
     for seconds in pauses {
       wait(1s * seconds, jumps: 2)
-      if is_still_sending { expect Net.write(socket, commands) is :sent }
+      if is_still_sending { write(socket, commands) }
       output.add(receive(socket) else panic("the server closed the connection"))
     }
 
@@ -824,7 +764,7 @@ fn expect_on_coast(commands: Str, replies: [Str]) {
   with_server(() => {
     socket = connect(coast)
     expect receive(socket) == "ready\n"
-    expect Net.write(socket, commands) is :sent
+    write(socket, commands)
     expect finish(socket).lines() == replies
   })
 }
