@@ -184,15 +184,39 @@ test "a console that's still sending gets its answers and the error, however ful
   })
 }
 
-test "consoles that drill at once each get their own revisions and answers" {
+// Plays consoles side by side, in many orders. Each is given its number, and has to return the text
+// at that place in `expected`.
+fn expect_at_once(expected: [Text], play: concurrent fn(Int) -> Text) {
   with_server(() => {
-    replies = simulate(only: [], () => tasks.map_index(3, i => {
-      send("{i}", channel() + "source {i} 0 {i} 0\n".repeat(i + 1) + "ask port 4000 0\n")
-    }))
-
-    expect replies.map(reply => reply.lines().last() else "")
-      == ["arrival port 1 20192.748", "arrival port 2 20187.699", "arrival port 3 20182.651"]
+    expect simulate(only: [], () => tasks.map_index(expected.size, i => play(i))) == expected
   })
+}
+
+test "consoles that drill at once each get their own revisions and answers" {
+  answers: List<Text> = [
+    "arrival port 1 20192.748",
+    "arrival port 2 20187.699",
+    "arrival port 3 20182.651",
+  ]
+  expect_at_once(answers, i => {
+    reply = send("{i}", channel() + "source {i} 0 {i} 0\n".repeat(i + 1) + "ask port 4000 0\n")
+    reply.lines().last() else ""
+  })
+}
+
+test "consoles that watch at once each have their own zones and history" {
+  replies = ["20662.229 4093 0 +0.000", "20657.181 4093 0 -5.048", "20652.133 4093 0 -10.096"].map(
+    forecast => "revision 2 0\nlandfall end 2 {forecast}\ncomplete 2\n"
+  )
+  expect_at_once(replies, i => {
+    _ = send("{i}", channel() + "watch end 4094 0 4094 0\nsource 0 0 0 0\n")
+    send("{i}", "source {i} 0 {i} 0\n")
+  })
+}
+
+test "consoles that read times at once each get their own wave's" {
+  replies = List.filled_by(3, i => "ready\nrevision 1 0\n{channel_times(1, i)}\n")
+  expect_at_once(replies, i => send("{i}", channel() + "source {i} 0 {i} 0\ntimes 0\n"))
 }
 
 test "a drill may be quiet for up to an hour, and half of a line for a minute" {
@@ -420,20 +444,6 @@ test "a zone that's watched ahead of a paused wave resumes it" {
   })
 }
 
-test "consoles that watch at once each have their own zones and history" {
-  with_server(() => {
-    replies = simulate(only: [], () => tasks.map_index(3, i => {
-      _ = send("{i}", channel() + "watch end 4094 0 4094 0\nsource 0 0 0 0\n")
-      send("{i}", "source {i} 0 {i} 0\n")
-    }))
-
-    expect replies
-      == ["20662.229 4093 0 +0.000", "20657.181 4093 0 -5.048", "20652.133 4093 0 -10.096"].map(
-        forecast => "revision 2 0\nlandfall end 2 {forecast}\ncomplete 2\n"
-      )
-  })
-}
-
 test "at shutdown, a zone that has no source gets the reason and no forecast" {
   with_server(() => {
     _ = send("a", coast + "watch lake 5 2 5 2\n")
@@ -521,18 +531,6 @@ test "while a row waits, answers and forecasts keep coming, and later commands w
       channel_times(2, 1),
       "error expected a whole number",
     ]
-  })
-}
-
-test "consoles that read times at once each get their own wave's" {
-  with_server(() => {
-    replies = simulate(only: [], () => tasks.map_index(3, i => {
-      send("{i}", channel() + "source {i} 0 {i} 0\ntimes 0\n")
-    }))
-
-    for i, reply in replies {
-      expect reply == "ready\nrevision 1 0\n{channel_times(1, i)}\n"
-    }
   })
 }
 
