@@ -1,4 +1,5 @@
-// These tests run the real main on a simulated network and clock.
+// A scene runs the real main on a simulated network and clock. This file starts one, and has those
+// that span every topic. Each topic has a file of its own in scenes/.
 import fake_net { Faults, Network }
 import tasks
 import server/scenarios { close, minute, send_sigterm, wait, write_bytes }
@@ -11,85 +12,25 @@ import ./scenes/samples {
 
 with scenarios
 
-fn with_server(scenario: fn()) {
+pub fn with_server(scenario: fn()) {
   scenarios.run(main, settings: ["--listen", "127.0.0.1:8090"], scenario)
 }
 
-test "a grid is accepted once all of its rows have arrived" {
+// Plays a drill on the coast. Each step is some commands, and all the lines that they get.
+pub fn play_on_coast(steps: [(Str, List<Str>)]) {
   with_server(() => {
-    expect send("a", "grid 3 2 1000\r\n4000 40") == ""
-    expect send("a", "00 0\r\n") == ""
-    expect send("a", "  12000\t1 -12000\n") == "ready\n"
+    expect send("a", coast) == "ready\n"
+    for (commands, replies) in steps { expect send("a", "{commands}\n").lines() == replies }
   })
 }
 
-test "a bad grid ends the connection, with the reason" {
-  cases = [
-    ("hello\n", "expected grid COLUMNS ROWS CELL_METERS"),
-    ("grid 0 1 1\n", "a side has 1 to 4096 cells"),
-    ("grid 1 4097 1\n", "a side has 1 to 4096 cells"),
-    ("grid 2048 2049 1\n", "a grid has at most 4194304 cells"),
-    ("grid 1 1 0\n", "a cell is 1 to 100000 meters wide"),
-    ("grid 1 1 100001\n", "a cell is 1 to 100000 meters wide"),
-    ("grid 1 1 99999999999999999999\n", "expected a whole number"),
-    ("grid 2 2 1\n5 5\n5\n", "row 1: expected 2 depths, not 1"),
-    ("grid 2 1 1\n5 5 5\n", "row 0: expected 2 depths, not 3"),
-    ("grid 1 1 1\n12001\n", "row 0: a depth is -12000 to 12000 meters"),
-    ("grid 1 1 1\n-32768\n", "row 0: a depth is -12000 to 12000 meters"),
-    ("grid 1 1 1\n0.5\n", "row 0: expected a whole number"),
-  ]
+// Sends all of the commands on the coast in one go, and then closes the sending side.
+pub fn expect_on_coast(commands: Str, replies: [Str]) {
   with_server(() => {
-    for i, (input, reason) in cases { expect last_words("{i}", input) == "error {reason}\n" }
-    expect last_words("long", "grid 1 1 1\n" + " ".repeat(65_536) + "1\n")
-      == "error line too long\n"
-  })
-}
-
-test "queries are answered in order of arrival, and the unreachable ones last" {
-  with_server(() => {
-    expect send("a", strait + "ask lake 5 0\nask far 3 0\nask Valparaíso 1 0\n") == "ready\n"
-    expect send("a", "status\n") == "status 0 3\n"
-    expect send("a", "source 0 0 0 0\n").lines() == [
-      "revision 1 3",
-      "arrival Valparaíso 1 5.048",
-      "arrival far 1 15.144",
-      "unreachable lake 1",
-    ]
-    expect send("a", "ask far 0 0\nstatus\n") == "arrival far 1 0.000\nstatus 1 0\n"
-  })
-}
-
-test "land above sea level stops the wave, as land at sea level does" {
-  with_server(() => {
-    _ = send("a", "grid 3 2 1000\n4000 -1 4000\n4000 -12000 4000\nsource 0 0 0 1\n")
-    expect send("a", "ask hill 1 1\nask lake 2 0\n")
-      == "refused ask hill on-land\nunreachable lake 1\n"
-    expect send("a", "source 1 0 1 1\n") == "refused source on-land\n"
-  })
-}
-
-test "a time follows from the depths and the cell's width that were sent" {
-  // Each is half of the width over sqrt(9.81 * depth), for both depths.
-  cases = [(1, "1 1", "0.319"), (10_000, "20 3000", "386.106"), (100_000, "1 12000", "16109.500")]
-  with_server(() => {
-    for (width, depths, seconds) in cases {
-      expect send("{width}", "grid 2 1 {width}\n{depths}\nsource 0 0 0 0\nask port 1 0\n")
-        == "ready\nrevision 1 0\narrival port 1 {seconds}\n"
-    }
-  })
-}
-
-test "queries at one cell each get an answer, even if they share a name" {
-  with_server(() => {
-    _ = send("a", strait + "ask a 1 0\nask b 1 0\nask a 1 0\nask c 5 0\nask d 5 0\n")
-    expect send("a", "source 0 0 0 0\n").lines() == [
-      "revision 1 5",
-      "arrival a 1 5.048",
-      "arrival b 1 5.048",
-      "arrival a 1 5.048",
-      "unreachable c 1",
-      "unreachable d 1",
-    ]
+    socket = connect(coast)
+    expect receive(socket) == "ready\n"
+    write(socket, commands)
+    expect finish(socket).lines() == replies
   })
 }
 
@@ -106,69 +47,6 @@ test "whatever a console sends, and however it's split, what it reads agrees wit
   with_server(() => script.check(send("a", script.input[..at]) + send("a", script.input[at..]), [
     at,
   ]))
-}
-
-test "a revision in mid-calculation moves the open queries, and leaves the answered ones" {
-  with_server(() => {
-    _ = send("a", channel() + "ask near 1 0\nask far 4000 0\nask lake 4095 0\n")
-    expect send("a", "source 0 0 0 0\nsource 4095 0 4002 0\n").lines() == [
-      "revision 1 3",
-      "arrival near 1 5.048",
-      "revision 2 2",
-      "arrival lake 2 0.000",
-      "arrival far 2 10.096",
-    ]
-  })
-}
-
-test "half of a command doesn't hold up the wave" {
-  with_server(() => {
-    _ = send("a", channel() + "ask far 4000 0\n")
-    expect send("a", "source 0 0 0 0\nask next 1") == "revision 1 1\narrival far 1 20192.748\n"
-    expect send("a", "0 0\n") == "arrival next 1 50.481\n"
-  })
-}
-
-test "a refusal changes nothing, and the drill goes on" {
-  with_server(() => {
-    _ = send("a", strait + "source 0 0 0 0\n")
-    expect send("a", "source 4 0 4 0\n") == "refused source on-land\n"
-    expect send("a", "source 0 0 6 0\n") == "refused source off-grid\n"
-    expect send("a", "ask town 4 0\n") == "refused ask town on-land\n"
-    expect send("a", "ask away 0 -1\n") == "refused ask away off-grid\n"
-    expect send("a", "ask port 1 0\n") == "arrival port 1 5.048\n"
-  })
-}
-
-test "a bad command ends the connection, after the replies to earlier ones" {
-  usage = "expected source COLUMN ROW COLUMN ROW, ask NAME COLUMN ROW, "
-    + "watch NAME COLUMN ROW COLUMN ROW, unwatch NAME, times ROW or status"
-  bad_name = "a name is at most 64 bytes of printable text, with no spaces"
-  cases = [
-    ("", usage),
-    ("grid 1 1 1", usage),
-    ("ask a 1", usage),
-    ("ask a 1 x", "expected a whole number"),
-    ("ask {"n".repeat(65)} 0 0", bad_name),
-    ("ask a\x1bb 0 0", bad_name),
-    ("ask Pier\u{a0}39 0 0", bad_name),  // This has a no-break space.
-    ("watch town 3 1", usage),
-    ("watch town 4 0 4 x", "expected a whole number"),
-    ("watch Pier\u{a0}39 4 0 4 0", bad_name),
-    ("unwatch", usage),
-    ("unwatch a b", usage),
-    ("unwatch a\x1bb", bad_name),
-    ("times", usage),
-    ("times 0 1", usage),
-    ("times 0.5", "expected a whole number"),
-    (" ".repeat(257), "line too long"),
-  ]
-  with_server(() => {
-    for i, (line, reason) in cases {
-      expect last_words("{i}", "{strait}status\n{line}\nstatus\n")
-        == "ready\nstatus 0 0\nerror {reason}\n"
-    }
-  })
 }
 
 test "a console that's still sending gets its answers and the error, however full the network is" {
@@ -267,14 +145,6 @@ test "queries that wait for a first source are kept through a long pause" {
   })
 }
 
-test "a command may have 256 bytes, and a row 64 KiB" {
-  with_server(() => {
-    expect send("a", "grid 1 1 1".pad_end(256) + "\r\n" + "1".pad_start(65_536) + "\r\n")
-      == "ready\n"
-    expect send("a", "status".pad_end(256) + "\r\n") == "status 0 0\n"
-  })
-}
-
 test "a console that leaves its output unread for ten minutes is disconnected" {
   with_server(() => {
     for name in ["slow", "stalled"] {
@@ -295,152 +165,6 @@ test "at shutdown, a query that has no source gets the reason and no answer" {
     _ = send("a", strait + "ask lake 5 0\n")
     send_sigterm()
     expect last_words("a", "") == "error the server is shutting down\n"
-  })
-}
-
-// Plays a drill on the coast. Each step is some commands, and all the lines that they get.
-fn play_on_coast(steps: [(Str, List<Str>)]) {
-  with_server(() => {
-    expect send("a", coast) == "ready\n"
-    for (commands, replies) in steps { expect send("a", "{commands}\n").lines() == replies }
-  })
-}
-
-test "a zone is refused for the first reason that applies" {
-  play_on_coast([
-    ("watch hill 5 1 5 1", ["refused watch hill no-shore"]),
-    ("watch sea 0 0 2 2", ["refused watch sea no-shore"]),
-    ("watch town 3 1 3 1", ["watching town"]),
-    ("watch town 6 0 0 0", ["refused watch town off-grid"]),
-    ("watch town 5 1 5 1", ["refused watch town name-taken"]),
-    ("unwatch hill", ["refused unwatch hill unknown"]),
-    ("unwatch town", ["unwatched town"]),
-    ("unwatch town", ["refused unwatch town unknown"]),
-    ("source 0 0 0 0", ["revision 1 0"]),
-  ])
-}
-
-test "every zone gets a forecast for each revision, with the change since its last" {
-  play_on_coast([
-    ("watch north 5 0 4 0", ["watching north"]),
-    ("watch town 3 1 3 1", ["watching town"]),
-    ("watch lake 5 2 5 2", ["watching lake"]),
-    ("status", ["status 0 0"]),
-    (
-      "source 0 0 0 0",
-      [
-        "revision 1 0",
-        "landfall town 1 147.114 2 1 new",
-        "landfall north 1 336.324 3 0 new",
-        "no-landfall lake 1",
-        "complete 1",
-      ],
-    ),
-    (
-      "source 1 1 1 1",
-      [
-        "revision 2 0",
-        "landfall town 2 75.722 2 1 -71.392",
-        "landfall north 2 317.206 3 0 -19.118",
-        "no-landfall lake 2",
-        "complete 2",
-      ],
-    ),
-    (
-      "source 1 1 1 1",
-      [
-        "revision 3 0",
-        "landfall town 3 75.722 2 1 +0.000",
-        "landfall north 3 317.206 3 0 +0.000",
-        "no-landfall lake 3",
-        "complete 3",
-      ],
-    ),
-    (
-      "source 0 2 0 2",
-      [
-        "revision 4 0",
-        "landfall town 4 147.114 2 1 +71.392",
-        "landfall north 4 388.598 3 0 +71.392",
-        "no-landfall lake 4",
-        "complete 4",
-      ],
-    ),
-    ("source 5 0 5 0", ["refused source on-land"]),
-  ])
-}
-
-test "a shore may be on two waters, and a landfall after none is new" {
-  play_on_coast([
-    ("watch south 3 2 3 2", ["watching south"]),
-    ("watch town 3 1 3 1", ["watching town"]),
-    (
-      "source 0 0 0 0",
-      [
-        "revision 1 0",
-        "landfall town 1 147.114 2 1 new",
-        "landfall south 1 327.662 2 2 new",
-        "complete 1",
-      ],
-    ),
-    (
-      "source 4 2 4 2",
-      ["revision 2 0", "landfall south 2 0.000 4 2 -327.662", "no-landfall town 2", "complete 2"],
-    ),
-    (
-      "source 1 1 1 1",
-      [
-        "revision 3 0",
-        "landfall town 3 75.722 2 1 new",
-        "landfall south 3 256.270 2 2 +256.270",
-        "complete 3",
-      ],
-    ),
-  ])
-}
-
-test "a zone behind the front gets its forecast at once, and one that's watched anew has no history" {
-  play_on_coast([
-    ("ask town 3 0\nsource 0 0 0 0", ["revision 1 1", "arrival town 1 336.324"]),
-    ("watch town 0 0 5 2", ["watching town", "landfall town 1 147.114 2 1 new", "complete 1"]),
-    ("unwatch town", ["unwatched town"]),
-    ("watch town 4 0 4 0", ["watching town", "landfall town 1 336.324 3 0 new", "complete 1"]),
-  ])
-}
-
-test "a bulletin doesn't wait for open queries" {
-  play_on_coast([
-    (
-      "watch town 3 1 3 1\nask cape 3 0\nsource 0 0 0 0",
-      [
-        "watching town",
-        "revision 1 1",
-        "landfall town 1 147.114 2 1 new",
-        "complete 1",
-        "arrival cape 1 336.324",
-      ],
-    ),
-  ])
-}
-
-test "a zone that's still waiting at a revision gets no forecast for the old one" {
-  // The channel ends at land in column 4094, and it takes four turns to get there.
-  with_server(() => {
-    _ = send("a", channel() + "watch end 4094 0 4094 0\n")
-    expect send("a", "source 4090 0 4090 0\n")
-      == "revision 1 0\nlandfall end 1 15.144 4093 0 new\ncomplete 1\n"
-    expect send("a", "source 0 0 0 0\nsource 4092 0 4092 0\n").lines()
-      == ["revision 2 0", "revision 3 0", "landfall end 3 5.048 4093 0 -10.096", "complete 3"]
-    expect send("a", "source 0 0 0 0\nunwatch end\n").lines()
-      == ["revision 4 0", "unwatched end", "complete 4"]
-  })
-}
-
-test "a zone that's watched ahead of a paused wave resumes it" {
-  with_server(() => {
-    _ = send("a", channel() + "ask near 1 0\nsource 0 0 0 0\n")
-    expect send("a", "watch end 4094 0 4094 0\n")
-      == "watching end\nlandfall end 1 20662.229 4093 0 new\ncomplete 1\n"
   })
 }
 
@@ -755,26 +479,6 @@ test "a console that pauses for minutes gets all of its output, whether or not i
 
     expect output + finish(socket) == "ready\nrevision 1 0\n" + replies.repeat(4)
   })
-}
-
-// Sends all of the commands on the coast in one go, and returns all the lines that they get.
-fn expect_on_coast(commands: Str, replies: [Str]) {
-  with_server(() => {
-    socket = connect(coast)
-    expect receive(socket) == "ready\n"
-    write(socket, commands)
-    expect finish(socket).lines() == replies
-  })
-}
-
-test "a query and a zone may share a cell and a name, and the query is answered first" {
-  expect_on_coast("watch town 3 1 3 1\nask town 2 1\nsource 0 0 0 0\n", [
-    "watching town",
-    "revision 1 1",
-    "arrival town 1 147.114",
-    "landfall town 1 147.114 2 1 new",
-    "complete 1",
-  ])
 }
 
 test "at the end of a wave come the zones, the queries, the row and then the commands behind it" {
