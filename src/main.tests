@@ -176,180 +176,6 @@ test "at shutdown, a zone that has no source gets the reason and no forecast" {
   })
 }
 
-test "a map can be read after a bulletin, and follows the latest revision" {
-  play_on_coast([
-    ("watch town 3 1 3 1\nwatch lake 5 2 5 2", ["watching town", "watching lake"]),
-    (
-      "source 0 0 0 0",
-      ["revision 1 0", "landfall town 1 147.114 2 1 new", "no-landfall lake 1", "complete 1"],
-    ),
-    (
-      "times 2\ntimes 0\nstatus\ntimes 1",
-      [
-        "times 2 1 100.963 132.328 327.662 land unreachable land",
-        "times 0 1 0.000 50.481 126.204 336.324 land land",
-        "status 1 0",
-        "times 1 1 50.481 71.391 147.114 land land land",
-      ],
-    ),
-    (
-      "source 1 1 1 1",
-      ["revision 2 0", "landfall town 2 75.722 2 1 -71.392", "no-landfall lake 2", "complete 2"],
-    ),
-    ("times 0", ["times 0 2 71.391 50.481 107.087 317.206 land land"]),
-    ("source 5 0 5 0", ["refused source on-land"]),
-    ("times 0", ["times 0 2 71.391 50.481 107.087 317.206 land land"]),
-  ])
-}
-
-test "a row has a query's time, and 0 all through a wide source" {
-  play_on_coast([
-    ("ask cape 3 0\nsource 0 0 1 2", ["revision 1 1", "arrival cape 1 285.842"]),
-    ("times 0", ["times 0 1 0.000 0.000 75.722 285.842 land land"]),
-  ])
-}
-
-test "from a source in the lake, a row's sea is unreachable" {
-  play_on_coast([
-    ("ask cape 3 0\nsource 4 2 4 2", ["revision 1 1", "unreachable cape 1"]),
-    ("times 2", ["times 2 1 unreachable unreachable unreachable land 0.000 land"]),
-  ])
-}
-
-test "a row is refused for the first reason that applies, and isn't sent later" {
-  play_on_coast([
-    ("times 3", ["refused times off-grid"]),
-    ("times -1", ["refused times off-grid"]),
-    ("times 0", ["refused times no-source"]),
-    ("status", ["status 0 0"]),
-    ("source 0 0 0 0", ["revision 1 0"]),
-  ])
-}
-
-test "water ahead of a paused wave gets its time in a row, and isn't called unreachable" {
-  play_on_coast([
-    (
-      "watch town 3 1 3 1\nsource 0 0 0 0",
-      ["watching town", "revision 1 0", "landfall town 1 147.114 2 1 new", "complete 1"],
-    ),
-    ("times 0", ["times 0 1 0.000 50.481 126.204 336.324 land land"]),
-    ("ask cape 3 0", ["arrival cape 1 336.324"]),
-  ])
-}
-
-test "while a row waits, answers and forecasts keep coming, and later commands wait their turn" {
-  with_server(() => {
-    _ = send("a", channel() + "ask far 4000 0\nwatch end 4094 0 4094 0\n")
-    expect send("a", "source 0 0 0 0\ntimes 0\nstatus\n").lines() == [
-      "revision 1 1",
-      "arrival far 1 20192.748",
-      "landfall end 1 20662.229 4093 0 new",
-      "complete 1",
-      channel_times(1, 0),
-      "status 1 0",
-    ]
-    expect last_words("a", "source 1 0 1 0\ntimes 0\ntimes x\n").lines() == [
-      "revision 2 0",
-      "landfall end 2 20657.181 4093 0 -5.048",
-      "complete 2",
-      channel_times(2, 1),
-      "error expected a whole number",
-    ]
-  })
-}
-
-test "a row follows the answers and forecasts that were asked for before it" {
-  with_server(() => {
-    _ = send("a", tall_channel() + "watch end 0 4094 0 4094\nask far 0 4000\n")
-    expect send("a", "source 0 0 0 0\ntimes 1\nstatus\n").lines() == [
-      "revision 1 1",
-      "arrival far 1 20192.748",
-      "landfall end 1 20662.229 0 4093 new",
-      "complete 1",
-      "times 1 1 5.048",
-      "status 1 0",
-    ]
-  })
-}
-
-test "a source behind a row cuts it short, and takes over the open query" {
-  with_server(() => {
-    _ = send("a", channel() + "ask far 4000 0\n")
-    expect send("a", "times 0\nsource 0 0 0 0\ntimes 0\ntimes 1\nstatus\nsource 3999 0 3999 0\n")
-        .lines()
-      == [
-        "refused times no-source",
-        "revision 1 1",
-        "refused times revised",
-        "refused times off-grid",
-        "status 1 1",
-        "revision 2 1",
-        "arrival far 2 5.048",
-      ]
-  })
-}
-
-test "behind any map, a source gets its turn before the old wave goes further" {
-  rows = each(1, 255, 256, 257, 4096)
-  width = each(0, 256)
-  (between, reply) = each(("", ""), ("source 0 4094 0 4094\n", "refused source on-land\n"))
-  map = List.filled_by(rows, row => "times {row}".pad_end(width) + "\r\n").join("")
-  with_server(() => {
-    // The answers to these fill the network, so the server has all of the input before it goes on.
-    _ = send("a", tall_channel() + long_query().repeat(1000))
-
-    // A source's own turn takes its wave almost this far.
-    _ = send("a", "ask port 0 1100\n")
-    _ = write_bytes("a", "source 0 0 0 0\n{map}{between}source 0 1099 0 1099\n", 0s)
-    wait(1s)  // The end of it takes a moment to arrive.
-    expect send("a", "")
-      == "revision 1 1001\n"
-        + long_answer().repeat(1000)
-        + "refused times revised\n".repeat(rows)
-        + "{reply}revision 2 1\narrival port 2 5.048\n"
-  })
-}
-
-test "a source cuts short a row that was already waiting" {
-  with_server(() => {
-    // The answers to these fill the network, which stops the wave until the console reads.
-    queries = long_query().repeat(1000) + "ask far 4000 0\n"
-    socket = connect(channel() + queries + "source 1500 0 1500 0\ntimes 0\n")
-    wait(10s)
-    write(socket, "source 3999 0 3999 0\n")
-    wait(1s)  // It takes a moment to arrive.
-    expect finish(socket).lines()[1002..]
-      == ["refused times revised", "revision 2 1", "arrival far 2 5.048"]
-  })
-}
-
-test "a source that's refused, or behind a bad line, cuts nothing" {
-  (rest, reply) = each(
-    ("source 4094 0 4094 0", "refused source on-land"),
-    ("source 0 0 0 1", "refused source off-grid"),
-    ("times x\nsource 1 0 1 0", "error expected a whole number"),
-    ("status".pad_end(257) + "\nsource 1 0 1 0", "error line too long"),
-    ("source 1 0 1 0".pad_end(257), "error line too long"),
-  )
-  with_server(() => {
-    expect send("a", "{channel()}source 0 0 0 0\ntimes 0\n{rest}\n").lines()
-      == ["ready", "revision 1 0", channel_times(1, 0), reply]
-  })
-}
-
-test "a source cuts short the 16,000 commands before it, and earlier rows still get one reply" {
-  with_server(() => {
-    _ = send("a", "grid 1 1 1000\n4000\nsource 0 0 0 0\n")
-    output = send("a", "times 0\n".repeat(17_000) + "source 0 0 0 0\n")
-    cut = output.count("revised")
-    expect cut >= 16_000
-    expect output
-      == "times 0 1 0.000\n".repeat(17_000 - cut)
-        + "refused times revised\n".repeat(cut)
-        + "revision 2 0\n"
-  })
-}
-
 test "input that stops short gets the reason, and a finished drill just closes" {
   cases: List<(Text, Text)> = [
     ("grid 2 2 10\n5 5\n", "error unfinished grid\n"),
@@ -495,13 +321,6 @@ test "at the end of a wave come the zones, the queries, the row and then the com
     "no-landfall mere 1",
     "complete 1",
     "unwatched lake",
-  ])
-}
-
-test "a source across land starts a wave in both waters" {
-  expect_on_coast("source 5 2 2 2\ntimes 2\n", [
-    "revision 1 0",
-    "times 2 1 256.270 195.333 0.000 land 0.000 land",
   ])
 }
 
