@@ -11,8 +11,8 @@ import time
 from concurrent.futures import ThreadPoolExecutor
 
 sys.path.insert(0, os.path.join(os.path.dirname(__file__), "..", "test"))
-from harness import COAST, OCEAN, SIDE, Console, run
-from times import ocean_row
+from grids import COAST, OCEAN, SIDE, ocean_row
+from harness import Console, run
 
 ONE_MBIT = 125_000  # bytes a second
 

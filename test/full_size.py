@@ -1,12 +1,10 @@
 #!/usr/bin/env python3
 """Runs the built server over real sockets, at the largest sizes that it allows."""
-import math
 import socket
 import time
 
-from harness import LAST, OCEAN, SIDE, Console, run
-
-SECONDS_PER_CELL = 1000 / math.sqrt(9.81 * 4000)
+from grids import LAST, OCEAN, SIDE, seconds_to_cross
+from harness import Console, run
 
 
 def answers_early_and_takes_a_revision_in_mid_calculation(_server):
@@ -25,11 +23,8 @@ def answers_a_full_quota_that_is_sent_before_anything_is_read(_server):
         console.socket.shutdown(socket.SHUT_WR)
         console.expect("revision 1 0")
         for line in console.lines:
-            kind, name, revision, seconds = line.split()
-            x, y = places.pop(name)
-            expected = (max(x, y) + 0.4142 * min(x, y)) * SECONDS_PER_CELL
-            assert (kind, revision) == ("arrival", "1"), line
-            assert 0 <= expected - float(seconds) < 0.005, line
+            name = line.split()[1]
+            assert line == f"arrival {name} 1 {seconds_to_cross(*places.pop(name))}\n", line
         assert not places
 
 

@@ -3,7 +3,8 @@
 import random
 import socket
 
-from harness import OCEAN, SIDE, Console, run
+from grids import OCEAN, SIDE
+from harness import Console, run
 
 STATIONS = [f"shore-station-{i:04}" for i in range(3000)]
 REVISION = "source 1990 1990 1990 1990\n"

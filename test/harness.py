@@ -1,25 +1,10 @@
-"""What the scripts share: grids, a console, and a way to run the built server."""
+"""What the scripts share: a console, and a way to run the built server."""
 import os
 import socket
 import subprocess
 import time
 
-SIDE = 2048
-LAST = SIDE - 1
 PORT = int(os.environ["PORT"])
-
-COAST = "grid 6 3 10000\n4000 4000 1000 100 0 0\n4000 4000 1000 0 0 0\n4000 2000 100 0 50 0\n"
-
-# A deep ocean. Its last cell is a lake, which only touches the sea between two corners of land.
-ROWS = [[4000] * SIDE] * (SIDE - 2) + [[4000] * LAST + [0], [4000] * (LAST - 1) + [0, 4000]]
-OCEAN = f"grid {SIDE} {SIDE} 1000\n" + "".join(" ".join(map(str, row)) + "\n" for row in ROWS)
-
-
-def ocean_with_land(cells):
-    rows = [["4000"] * SIDE for _ in range(SIDE)]
-    for column, row in cells:
-        rows[row][column] = "0"
-    return f"grid {SIDE} {SIDE} 1000\n" + "".join(" ".join(row) + "\n" for row in rows)
 
 
 class Console:

@@ -8,7 +8,8 @@ import struct
 import time
 from concurrent.futures import ThreadPoolExecutor
 
-from harness import LAST, OCEAN, SIDE, Console, run
+from grids import LAST, OCEAN, SIDE
+from harness import Console, run
 
 
 def cpu_seconds(server):

@@ -3,7 +3,8 @@
 import socket
 import time
 
-from harness import LAST, OCEAN, SIDE, Console, run
+from grids import LAST, OCEAN, SIDE
+from harness import Console, run
 
 
 def gives_no_answer_for_a_calculation_that_shutdown_cuts_short(server):

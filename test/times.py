@@ -1,26 +1,14 @@
 #!/usr/bin/env python3
 """Reads maps from the built server, over real sockets and at the largest sizes that it allows."""
-import functools
 import os
 import socket
 import time
 
-from harness import COAST, LAST, OCEAN, SIDE, Console, peak_mib, run
+from grids import COAST, LAST, OCEAN, SIDE, ocean_row
+from harness import Console, peak_mib, run
 
 EVERY_ROW = "".join(f"times {row}\n" for row in range(SIDE))
 TEN_MBIT = 1_250_000  # bytes a second
-
-
-@functools.cache
-def ocean_row(row):
-    """The line for a row of the ocean, from a first source at 0 0."""
-    micros = (abs(x - row) * 5_048_187 + min(x, row) * 7_139_146 for x in range(SIDE))
-    words = ["%d.%03d" % divmod(each // 1000, 1000) for each in micros]
-    if row == LAST - 1:
-        words[-1] = "land"
-    if row == LAST:
-        words[-2:] = ["land", "unreachable"]
-    return f"times {row} 1 " + " ".join(words)
 
 
 def sends_a_row_after_the_console_stops_sending(_server):

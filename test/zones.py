@@ -2,7 +2,8 @@
 """Watches zones on the built server, over real sockets and at the largest sizes that it allows."""
 import socket
 
-from harness import COAST, LAST, SIDE, Console, ocean_with_land, run
+from grids import COAST, LAST, SIDE, ocean_with_land, seconds_to_cross
+from harness import Console, run
 
 TWO_ISLANDS = ocean_with_land([(2, 0), (LAST, LAST)])
 WATCH_BOTH = f"watch near 2 0 2 0\nwatch far {LAST} {LAST} {LAST} {LAST}\n"
@@ -78,7 +79,7 @@ def forecasts_for_both_quotas_on_the_longest_shores(_server):
             while waiting:
                 kind, name, *rest = console.receive().split()
                 x, y = waiting.pop(name)
-                seconds = "%d.%03d" % divmod(x * 5_048_187 // 1000, 1000)
+                seconds = seconds_to_cross(x, 0)
                 ties = [[revision, seconds, str(x), str(row), change] for row in (y - 1, y + 1)]
                 assert kind == "landfall" and rest in ties, (kind, name, rest)
             console.expect(f"complete {revision}")
