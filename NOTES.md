@@ -25,23 +25,17 @@ None.
 - A connection has one grid. Another grid needs another connection.
 - A query's name is only a label. Queries may share one, and each gets its own answer.
 - Answers and forecasts come as fast as they can be calculated, and carry the simulated travel time.
-- A revision doesn't reopen an answered query. A console that wants a new estimate asks again, or
-  watches a zone.
 - A bad name ends the connection, as any line that can't be read does.
 - Every accepted `source` is a new revision, even if it repeats the last one.
 - The wave pauses while no query, zone or `times` waits for it, and a later one resumes it.
-- Once a source cuts a map short, the old wave goes no further. A query or a zone between the two gets
-  the old source's answer only if that's known already.
+- A query or a zone between a `times` and the source that cuts it short gets the old source's answer
+  only if that's known already.
 - When the wave reaches a cell, its queries are answered before its zones get their forecasts.
 - Once the wave has nowhere left to go, the waiting zones get `no-landfall` before the open queries
   get `unreachable`. A zone that's watched after that gets its forecast straight after `watching`.
 - Unwatching the last zone brings `complete` if it was waiting, though no zone is then left.
 - Times are rounded down: a meter's to the nanosecond, each step's to the microsecond and an answer's
   to the millisecond.
-- A grid has ten minutes to arrive. It waits up to 5 s for memory, and then gets
-  `error the server is full`.
-- A console that leaves its output unread for too long is reset, with no `error` line.
-- At SIGTERM, open queries, waiting zones and a waiting `times` get about 9 s to be answered.
 - A console whose grid or command is rejected has up to ten minutes to finish sending, and can then
   read the reason.
 - Busy drills on one core get about equal shares of it, whatever commands they send.
