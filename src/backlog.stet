@@ -1,7 +1,6 @@
 // The commands that have been read but not yet run.
 part cutting
 
-import hint
 import ./drill { Drill }
 import ./lines
 import ./pacing { commands_per_turn }

@@ -53,11 +53,7 @@ pub fn Backlog.reply_or_cut(self, command: Command, edit drill: Drill) -> Text {
     lines.carries_out(command, old drill, drill, result.bytes)
   }
 
-  if @cuts_map() and command is :times(row) and drill.accepts_times(row) {
-    hint.cold_path()  // Otherwise every other reply is copied more slowly.
-    return revised_line
-  }
-
+  if command is :times(row) and @cuts_map() and drill.accepts_times(row) { return revised_line }
   protocol.reply_to(command, edit drill)
 }
 
