@@ -114,8 +114,8 @@ fn parse_number(word: [u8]) -> Int fails BadInput {
 }
 
 // Carries out the command, and returns what to send at once. That's nothing for a query that stays
-// open, or a `times` that has to wait.
-pub fn reply_to(command: Command, edit drill: Drill) -> Text {
+// open, or a `times` that has to wait. It's inline to save a call for each command.
+pub inline fn reply_to(command: Command, edit drill: Drill) -> Text {
   proved require not drill.owes_times()  // Otherwise this reply would overtake that one.
   claim lines.carries_out(command, old drill, drill, result.bytes)
 
